@@ -1,0 +1,92 @@
+// Handles one connection: it asks for a name, and then passes lines to the game and mail back.
+import net
+import tasks
+import server/listener
+import ./command
+import ./player { Player, max_name_size, parse_name }
+import ./state
+import ./wording
+
+const max_line_size = 1024
+
+pub const options: listener.Options = listener.Options {
+  idle_timeout: 5m,  // This is how long someone has to give a name.
+  shutdown_timeout: 4s,
+  limits: tasks.Limits { cpu: :per_slice(10s), memory: 16 << 20 },
+}
+
+// However the connection ends, even in a panic, this is dropped, and that frees the seat.
+unique type Seated { player: Player } cleanup state.leave(player)
+
+pub fn handle_connection(edit connection: listener.Connection) {
+  send(edit connection, "{wording.banner}\n")
+  seated = take_seat(edit connection) else return
+  connection.idle_timeout = forever  // A player may only watch. TCP keepalive drops a dead one.
+  play(edit connection, seated.player)
+}
+
+// Asks for a name until it gets a free one. Returns none if the connection should end.
+fn take_seat(edit connection: listener.Connection) -> Seated? {
+  loop {
+    line = connection.read_line(max_line_size).utf8_lossy()
+    if command.parse(line) is :quit { return none }
+    name = parse_name(line) else {
+      send(edit connection, "A name is 1 to {max_name_size} letters (A to Z) or digits. Yours?\n")
+      continue
+    }
+
+    player = state.join(name) catch refusal {
+      match refusal {
+        :name_taken => {
+          send(edit connection, "Someone here has that name. Another?\n")
+          continue
+        }
+        :table_full => {
+          send(edit connection, "The table is full.\n")
+          return none
+        }
+      }
+    }
+
+    return Seated { player }
+  }
+}
+
+fn play(edit connection: listener.Connection, player: Player) {
+  loop {
+    outbox = state.take_outbox(player)
+    send(edit connection, outbox.text)
+    if outbox.has_overflowed { return send(edit connection, "You fell too far behind.\n") }
+
+    line = connection.read_line_or(
+      max_line_size,
+      state.mail_signal(player),
+      () => state.has_mail(player),
+    ) catch :too_long {
+      connection.skip_line()
+      send(edit connection, "That line is too long.\n")
+      continue
+    }
+
+    typed = command.parse((line else continue).utf8_lossy())
+    if typed is :quit { return send(edit connection, "Goodbye.\n") }
+    state.obey(player, typed)
+  }
+}
+
+// Lines end with CR LF, which every kind of client shows properly.
+fn send(edit connection: listener.Connection, lines: Str) {
+  connection.send(lines.replace("\n", "\r\n"))
+  connection.mark_idle()
+}
+
+// The listener calls this whenever a connection ends, unless handle_connection returned normally.
+pub fn send_goodbye(socket: net.Conn, reason: listener.EndReason) {
+  match reason {
+    :full => _ = Net.write(socket, "The server is full.\r\n")
+    :draining => _ = Net.write(socket, "The server is shutting down.\r\n")
+    :idle => _ = Net.write(socket, "Come back when you've thought of a name.\r\n")
+    :too_long => _ = Net.write(socket, "That line is too long.\r\n")
+    :stopped(_) | :closed | :aborted => {}
+  }
+}
