@@ -1,0 +1,103 @@
+// A clue wound into a star, whose letters fall one by one into the black hole.
+
+// With at most 90, each letter that falls can add at least a point to the pay.
+pub const max_letters = 40
+pub const min_letters = 10
+
+// One column of the clue as a player reads it. Both sides see the gaps between its words.
+pub type Mark = letter(u8) | blank | gap
+
+type Place = in_star | in_hole | between_words
+
+pub type Star { pub readonly clue: Text, places: List<Place> }
+  claim @places.size == @clue.size
+  claim every at, place in @places { (place is :between_words) == (@clue[at] == ' ') }
+  claim min_letters <= @size() <= max_letters
+
+pub type ClueFault = not_plain | too_short | too_long
+
+// Anything but a space counts as a letter. Only printable ASCII is taken, so that each letter is
+// one column wide and can't drive anybody's terminal.
+pub fn Star.new(text: Str) -> Star fails ClueFault {
+  claim if succeeds { result.fallen() == 0 }
+
+  clue = text.words().list().join(" ").upper_ascii()
+  if not clue.bytes.all(byte => byte is ' '..='~') { fail :not_plain }
+  places = clue.bytes.map(byte => if byte == ' ' { Place.between_words } else { Place.in_star })
+  size = places.count(place => place is :in_star)
+  if size < min_letters { fail :too_short }
+  if size > max_letters { fail :too_long }
+  Star { clue, places }
+}
+
+pub fn Star.left(self) -> Int { @places.count(place => place is :in_star) }
+
+pub fn Star.fallen(self) -> Int { @places.count(place => place is :in_hole) }
+
+pub fn Star.size(self) -> Int { @left() + @fallen() }
+
+// Moves one letter into the hole. `dice` is a random number that picks it.
+pub fn Star.peel(edit self, dice: Size) {
+  require @left() > 0
+  claim @left() == old @left() - 1 and @fallen() == old @fallen() + 1
+  claim @clue == old @clue
+
+  // Nothing comes back out.
+  claim every at, place in old @places {
+    if place is :in_hole { @places[at] is :in_hole }
+  }
+
+  var to_skip = dice % @left()
+  for at in 0..@places.size {
+    invariant identical(self, old self)
+    invariant 0 <= to_skip < @places[at..].count(place => place is :in_star)
+
+    if @places[at] is not :in_star { continue }
+    if to_skip == 0 {
+      @places[at] = :in_hole
+      return
+    }
+
+    to_skip -= 1
+  }
+}
+
+// What a watcher who looks can read.
+pub fn Star.remains(self) -> List<Mark> { @letters_at(:in_star) }
+
+// What the black hole can read.
+pub fn Star.swallowed(self) -> List<Mark> { @letters_at(:in_hole) }
+
+fn Star.letters_at(self, side: Place) -> List<Mark> {
+  List.filled_by(@places.size, at => {
+    place = @places[at]
+    if place is :between_words { :gap } else if place == side { :letter(@clue[at]) } else { :blank }
+  })
+}
+
+// Every letter is in the star or the hole, in its proper place, and never in both.
+pub proof fn each_letter_is_on_one_side(star: Star, at: Size) {
+  require at < star.clue.size
+
+  spec sides = (star.remains()[at], star.swallowed()[at])
+  spec letter = Mark.letter(star.clue[at])
+  claim star.remains().size == star.clue.size == star.swallowed().size
+  claim if star.clue[at] == ' ' {
+    sides == (:gap, :gap)
+  } else {
+    sides == (letter, :blank) or sides == (:blank, letter)
+  }
+}
+
+pub fn spell(marks: [Mark]) -> Text {
+  var text = ""
+  for mark in marks {
+    match mark {
+      :letter(byte) => text.push_char(Char(byte))
+      :blank => text.add("·")
+      :gap => text.add(" ")
+    }
+  }
+
+  text
+}
