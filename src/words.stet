@@ -1,0 +1,39 @@
+// The secret words, and what counts as saying one.
+import random
+
+const word_file: [u8] = embed "words.txt"
+const all_words: List<Text> = word_file.utf8_lossy().words().map(word => Text(word))
+pub const max_guess_size = 30
+
+// Deals every word once before it repeats any.
+pub type Deck { undealt: List<Text> = [] }
+
+pub fn Deck.new() -> Deck { Deck {} }
+
+pub fn Deck.draw(edit self, edit rng: random.Rng) -> Text {
+  if @undealt.is_empty() {
+    @undealt = all_words
+    rng.shuffle(edit @undealt)
+  }
+
+  @undealt.pop() else panic("words.txt is empty")
+}
+
+// Returns the guess in lower case and without spaces or hyphens, or none if it isn't a word.
+pub fn parse_guess(text: Str) -> Text? {
+  guess = text.trim().trim_chars(ascii_set(".!?")).replace(" ", "").replace("-", "").lower_ascii()
+  is_word = 1 <= guess.size <= max_guess_size and guess.bytes.all(byte => byte.is_letter())
+  if is_word { guess } else { none }
+}
+
+// A regular plural counts.
+pub fn is_match(guess: Str, word: Str) -> Bool {
+  if guess.strip_prefix(word) is some(ending) { return ending is "" | "s" | "es" }
+  word.strip_suffix("y") is some(stem) and guess.strip_prefix(stem) is some("ies")
+}
+
+// Whether the clue spells the word, forward or backward, however it's spaced or punctuated.
+pub fn gives_away(clue: Str, word: Str) -> Bool {
+  letters = clue.lower_ascii().bytes.filter(byte => byte.is_letter())
+  letters.contains(word) or letters.reversed().contains(word)
+}
