@@ -15,7 +15,16 @@ pub data Answer { guess: Text, stake: Int, is_right: Bool }
 
 pub type Watch = holding | looked(stake: Int) | answered(Answer) | gone
 
-pub type Refusal = round_is_over | not_watching | already_looked | look_first | already_guessed
+pub type Refusal =
+  | round_is_over
+  | not_watching
+  | not_the_hole
+  | already_looked
+  | look_first
+  | already_guessed
+
+// What a finished round shows to those who played it.
+pub data Reveal { word: Text, clue: Text, hole_answer: Answer? }
 
 pub type Round {
   pub readonly writer: Player,
@@ -24,6 +33,8 @@ pub type Round {
   word: Text,
   star: Star,
   last_call: Size = last_call_beats,
+  hole_answer: Answer? = none,
+  has_leaned: Bool = false,  // since the last beat
 }
   // Nobody has two roles, so nobody reads both sides of the clue.
   claim @writer != @hole and not @watchers.has(@writer) and not @watchers.has(@hole)
@@ -72,18 +83,43 @@ pub fn Round.beats_left(self) -> Int { @star.left() + @last_call }
 
 pub fn Round.waiting(self) -> Int { @watchers.count((_, watch) => watch.is_waiting()) }
 
-pub fn Round.is_over(self) -> Bool { @beats_left() == 0 or @waiting() == 0 }
+pub fn Round.has_hole_won(self) -> Bool { @hole_answer is some(answer) and answer.is_right }
+
+// A miss by the black hole mustn't shorten the last call, since that would give the miss away.
+pub fn Round.is_over(self) -> Bool { @has_hole_won() or @beats_left() == 0 or @waiting() == 0 }
+
+pub fn Round.has_role(self, player: Player) -> Bool {
+  player == @writer or player == @hole or @watchers.has(player)
+}
 
 // What a watcher who looked now would be playing for.
 pub fn Round.watcher_stake(self) -> Int { pay(@star.fallen(), @star.size()) }
+
+// What the black hole would be playing for if it guessed now.
+pub fn Round.hole_stake(self) -> Int { pay(@star.left(), @star.size()) }
+
+// The fallen letters, which are for the black hole alone.
+pub fn Round.swallowed_for(self, player: Player) -> List<Mark>? {
+  claim if player == @hole { result == @star.swallowed() } else { result is none }
+
+  if player == @hole { @star.swallowed() } else { none }
+}
+
+pub fn Round.reveal_for(self, player: Player) -> Reveal? {
+  claim (result is not none) == (@is_over() and @has_role(player))
+
+  if not @is_over() or not @has_role(player) { return none }
+  Reveal { word: @word, clue: @star.clue, hole_answer: @hole_answer }
+}
 
 // A letter falls, or the last call runs down.
 pub fn Round.beat(edit self, dice: Size) {
   require not @is_over()
   claim @beats_left() == old @beats_left() - 1
   claim if old @star.left() > 0 { @watcher_stake() > old @watcher_stake() }
-  claim identical(self, Round { ..old self, star: @star, last_call: @last_call })
+  claim identical(self, Round { ..old self, star: @star, last_call: @last_call, has_leaned: false })
 
+  @has_leaned = false
   if @star.left() > 0 { @star.peel(dice) } else { @last_call -= 1 }
 }
 
@@ -127,6 +163,36 @@ pub fn Round.guess(edit self, player: Player, guess: Str) -> Answer fails Refusa
   answer
 }
 
+// Spends the black hole's guess.
+pub fn Round.guess_as_hole(edit self, player: Player, guess: Str) -> Answer fails Refusal {
+  claim succeeds == old (not @is_over() and player == @hole and @hole_answer is none)
+  claim if fails { identical(self, old self) }
+  claim if succeeds {
+    result.is_right == words.is_match(guess, @word) and result.stake == @hole_stake()
+  }
+
+  // No watcher's answer is touched. A hit ends the round, so those still waiting can't give one.
+  claim if succeeds { identical(self, Round { ..old self, hole_answer: result }) }
+  claim if succeeds { @is_over() == result.is_right }
+
+  if @is_over() { fail :round_is_over }
+  if player != @hole { fail :not_the_hole }
+  if @hole_answer is not none { fail :already_guessed }
+  answer = Answer { guess, stake: @hole_stake(), is_right: words.is_match(guess, @word) }
+  @hole_answer = answer
+  answer
+}
+
+// Returns whether the table should be told, which it is once a beat at most.
+pub fn Round.lean(edit self, player: Player) -> Bool fails Refusal {
+  claim succeeds == (player == @hole)
+  claim if succeeds { result != old @has_leaned and @has_leaned }
+  claim identical(self, Round { ..old self, has_leaned: @has_leaned })
+
+  if player != @hole { fail :not_the_hole }
+  not replace(edit @has_leaned, true)
+}
+
 // Stops waiting for a player. An answer that they've given still counts.
 pub fn Round.leave(edit self, player: Player) {
   claim @watchers.get(player) == match old @watchers.get(player) {
@@ -155,4 +221,14 @@ pub fn Round.writer_points(self) -> Int {
   var best = 0
   for _, watch in @watchers { best = max(best, watch.points()) }
   best
+}
+
+// What each player with a role has won. Ask only at the end, since it shows who was right.
+pub fn Round.payouts(self) -> List<(Player, Int)> {
+  require @is_over()
+
+  hole_points = @hole_answer?.points() else 0
+  var payouts: List<(Player, Int)> = [(@writer, @writer_points()), (@hole, hole_points)]
+  for watcher, watch in @watchers { payouts.push((watcher, watch.points())) }
+  payouts
 }

@@ -76,3 +76,47 @@ test "nobody waits for a watcher who has left, but their answer stands" {
   round.leave(bob)
   expect round.is_over() and round.writer_points() == 10
 }
+
+test "only the black hole reads what has fallen" {
+  var round = new_round()
+  round.beats(3)
+  expect spell(round.swallowed_for(hole) else []) == "CID·· ·····"
+  expect round.swallowed_for(each(writer, ann, stranger)) is none
+}
+
+test "the black hole's hit takes everyone who is still waiting, even after their look" {
+  var round = new_round()
+  round.beats(2)
+  expect round.answer(ann, "apple") == 28
+  round.beats(2)
+  if each(true, false) { _ = round.look(bob) }
+  expect round.guess_as_hole(hole, "apples").is_right
+  expect round.look(bob) fails :round_is_over
+  expect round.guess(bob, "apple") fails :round_is_over
+  expect round.payouts() == [(writer, 28), (hole, 64), (ann, 28), (bob, 0)]
+}
+
+test "the black hole has one guess, and its miss doesn't hurry the round" {
+  var round = new_round()
+  expect round.guess_as_hole(each(writer, ann, stranger), "apple") fails :not_the_hole
+  expect not round.guess_as_hole(hole, "pear").is_right
+  expect round.guess_as_hole(hole, "apple") fails :already_guessed
+  expect round.beats_left() == 15 and not round.is_over()
+}
+
+test "the table hears of one lean a beat" {
+  var round = new_round()
+  expect round.lean(ann) fails :not_the_hole
+  expect round.lean(hole)
+  expect not round.lean(hole)
+  round.beats(1)
+  expect round.lean(hole)
+}
+
+test "the word and the clue are revealed at the end, to those who played" {
+  var round = new_round()
+  expect round.reveal_for(each(hole, ann)) is none
+  round.beats(15)
+  expect round.reveal_for(ann) == Reveal { word: "apple", clue: "CIDER FRUIT", hole_answer: none }
+  expect round.reveal_for(stranger) is none
+}
