@@ -2,35 +2,27 @@
 // has to say in its mail.
 import ./command { Command }
 import ./player { Player }
+import ./seating { JoinRefusal, Seating }
 import ./wording
 
-const max_players = 100
-
 pub data Mail { to: Player, text: Text }
-pub type JoinRefusal = name_taken | table_full
 
-type Seat { player: Player }
-
-pub type Game { seats: List<Seat> = [], next_id: Int = 0, mail: List<Mail> = [] }
+pub type Game { seating: Seating = Seating(), mail: List<Mail> = [] }
 
 pub fn Game.new() -> Game { Game {} }
 
 pub fn Game.take_mail(edit self) -> List<Mail> { replace(edit @mail, []) }
 
 pub fn Game.join(edit self, name: Str) -> Player fails JoinRefusal {
-  if @seats.any(seat => seat.player.name == name) { fail :name_taken }
-  if @seats.size >= max_players { fail :table_full }
-  player = Player { id: @next_id, name }
-  @next_id += 1
-  @tell_everyone("{name} sits down.")
-  @seats.push(Seat { player })
+  player = @seating.join(name)
+  @tell_others(player, "{name} sits down.")
   @tell(player, "Welcome, {name}.\n\n{wording.help}\n")
   @tell(player, @who_is_here())
   player
 }
 
 pub fn Game.leave(edit self, player: Player) {
-  @seats.retain(seat => seat.player != player)
+  @seating.leave(player)
   @tell_everyone("{player.name} has left.")
 }
 
@@ -44,13 +36,19 @@ pub fn Game.obey(edit self, player: Player, command: Command) {
 }
 
 fn Game.who_is_here(self) -> Text {
-  "At the table: {@seats.map(seat => seat.player.name).join(", ")}."
+  "At the table: {@seating.everyone().map(player => player.name).join(", ")}."
 }
 
 fn Game.tell(edit self, player: Player, text: Str) {
-  if @seats.any(seat => seat.player == player) { @mail.push(Mail { to: player, text }) }
+  if @seating.has(player) { @mail.push(Mail { to: player, text }) }
 }
 
 fn Game.tell_everyone(edit self, text: Str) {
-  for seat in @seats { @mail.push(Mail { to: seat.player, text }) }
+  for player in @seating.everyone() { @mail.push(Mail { to: player, text }) }
+}
+
+fn Game.tell_others(edit self, except: Player, text: Str) {
+  for player in @seating.everyone() {
+    if player != except { @mail.push(Mail { to: player, text }) }
+  }
 }
