@@ -1,17 +1,20 @@
 // The lines that a seated player can type.
 
-pub type Command = who | help | quit | blank | unknown
+pub type Command = clue(Text) | who | help | quit | blank | unknown
 
 pub fn parse(line: Str) -> Command {
-  match line.trim().lower_ascii() {
-    "who" => :who
-    "help" => :help
-    "quit" => :quit
-    "" => :blank
+  (verb, rest) = line.trim().cut(' ')
+  match (verb.lower_ascii()[..], rest) {
+    ("clue", _) => :clue(rest else "")
+    ("who", none) => :who
+    ("help", none) => :help
+    ("quit", none) => :quit
+    ("", none) => :blank
     else => :unknown
   }
 }
 
 expect parse(each("WHO", " who ", "Who")) == :who
+expect parse("Clue Who am I?") == :clue("Who am I?")
 expect parse("  ") == :blank
 expect parse(each("dance", "who is it")) == :unknown

@@ -1,15 +1,37 @@
-// The table: who sits at it, and what each of them is told. It uses no ports, and leaves what it
-// has to say in its mail.
+// The table: it deals rounds, runs them, and decides what each player is told. It has no clock and
+// no sockets. Time comes in as calls of `beat`, and what it has to say is left in its mail.
+import random
 import ./command { Command }
 import ./player { Player }
+import ./round { Round }
 import ./seating { JoinRefusal, Seating }
+import ./star { Star }
 import ./wording
+import ./words { Deck }
+
+const min_players = 3  // a writer, a black hole and a watcher
+const rest_beats = 5
+const writing_beats = 30
+const hurry_beats = 7  // The writer is warned when this many are left.
 
 pub data Mail { to: Player, text: Text }
 
-pub type Game { seating: Seating = Seating(), mail: List<Mail> = [] }
+// A star that's ready is lit on the next beat, so that its first letter takes as long as the rest.
+type Draft { writer: Player, word: Text, beats_left: Size = writing_beats, star: Star? = none }
 
-pub fn Game.new() -> Game { Game {} }
+// Each phase but `gathering` runs out by itself, so nobody can hold up the table.
+type Phase = gathering | resting(beats_left: Size) | writing(Draft) | falling(Round)
+
+pub type Game {
+  pace: Duration,  // how long a beat is, for telling players their time
+  rng: random.Rng,
+  deck: Deck = Deck(),
+  seating: Seating = Seating(),
+  phase: Phase = :gathering,
+  mail: List<Mail> = [],
+}
+
+pub fn Game.new(pace: Duration, seed: Int) -> Game { Game { pace, rng: random.new(seed) } }
 
 pub fn Game.take_mail(edit self) -> List<Mail> { replace(edit @mail, []) }
 
@@ -18,25 +40,138 @@ pub fn Game.join(edit self, name: Str) -> Player fails JoinRefusal {
   @tell_others(player, "{name} sits down.")
   @tell(player, "Welcome, {name}.\n\n{wording.help}\n")
   @tell(player, @who_is_here())
+  if @phase is :gathering { @rest() } else { @tell(player, @situation(player)) }
   player
 }
 
 pub fn Game.leave(edit self, player: Player) {
   @seating.leave(player)
   @tell_everyone("{player.name} has left.")
+  @settle()
 }
 
 pub fn Game.obey(edit self, player: Player, command: Command) {
+  if @seating.is_away(player) {
+    @seating.set_away(player, false)
+    @tell_everyone("{player.name} is back.")
+  }
+
   match command {
-    :who => @tell(player, @who_is_here())
+    :clue(text) => @write_clue(player, text)
+    :who => @tell(player, "{@who_is_here()}\n{@situation(player)}")
     :help => @tell(player, wording.help)
     :unknown => @tell(player, "That isn't a command. HELP lists them.")
     :blank | :quit => {}  // The connection ends itself after QUIT, and then calls `leave`.
   }
+
+  @settle()
+}
+
+pub fn Game.beat(edit self) {
+  match @phase {
+    :gathering => {}
+    :resting(beats) => if beats > 1 { @phase = :resting(beats - 1) } else { @deal() }
+    :writing(draft) => if draft.star is some(star) { @light(draft, star) } else { @wait_on(draft) }
+    :falling(_) => @let_fall()
+  }
+
+  @settle()
+}
+
+// Ends a phase that's finished, or that has lost the players it needs.
+fn Game.settle(edit self) {
+  has_enough = @seating.present().size >= min_players
+  match @phase {
+    :gathering => if has_enough { @rest() }
+    :resting(_) => if not has_enough { @rest() }
+    :writing(draft) => if not has_enough or not @seating.has(draft.writer) {
+      @tell_everyone("The round is called off.")
+      @rest()
+    }
+    :falling(round) => if round.is_over() { @finish(round) }
+  }
+}
+
+// Counts down to the next round, or waits for more players, and tells the table which.
+fn Game.rest(edit self) {
+  @phase = if @seating.present().size >= min_players { :resting(rest_beats) } else { :gathering }
+  for player in @seating.everyone() { @tell(player, @situation(player)) }
+}
+
+fn Game.deal(edit self) {
+  writer = @seating.pick_writer()
+  word = @deck.draw(edit @rng)
+  @phase = :writing(Draft { writer, word })
+  @tell_everyone("\n=== A new round ===")
+  for player in @seating.everyone() { @tell(player, @situation(player)) }
+}
+
+fn Game.wait_on(edit self, draft: Draft) {
+  beats_left = draft.beats_left - 1
+  if beats_left == 0 {
+    @seating.set_away(draft.writer, true)
+    @tell_others(draft.writer, "{draft.writer.name} wrote nothing, and sits out for now.")
+    @tell(draft.writer, "Time is up. You'll sit out until you press Enter.")
+    return @rest()
+  }
+
+  if beats_left == hurry_beats {
+    @tell(draft.writer, "{@pace * beats_left} left for your CLUE.")
+  }
+
+  @phase = :writing(Draft { ..draft, beats_left })
+}
+
+fn Game.write_clue(edit self, player: Player, text: Str) {
+  :writing(draft) = @phase else return @tell(player, wording.not_writing)
+  if draft.writer != player { return @tell(player, wording.not_writing) }
+  if draft.star is not none { return @tell(player, "Your clue is already wound.") }
+  star = Star(text) catch fault { return @tell(player, wording.clue_fault(fault)) }
+  if words.gives_away(text, draft.word) { return @tell(player, wording.clue_spells_word) }
+  @phase = :writing(Draft { ..draft, star })
+  @tell_everyone("{player.name} winds the clue into a star...")
+}
+
+// The other roles are only given now, so someone who came or went during the writing is no trouble.
+fn Game.light(edit self, draft: Draft, star: Star) {
+  hole = @seating.hole_for(draft.writer)
+  round = Round(draft.writer, hole, @seating.present(), draft.word, star)
+  @phase = :falling(round)
+  for player in @seating.everyone() {
+    @tell(player, "\n{@situation(player)}")
+    @tell(player, wording.screen(round, player, @pace))
+  }
+}
+
+fn Game.let_fall(edit self) {
+  :falling(round) = edit @phase else panic("no star is lit")
+  round.beat(@rng.below(1 << 40))
+  if round.is_over() { return }
+  for player in @seating.everyone() {
+    @mail.push(Mail { to: player, text: wording.screen(round, player, @pace) })
+  }
+}
+
+fn Game.finish(edit self, round: Round) {
+  for player in @seating.everyone() { @tell(player, wording.ending(round, player)) }
+  @rest()
 }
 
 fn Game.who_is_here(self) -> Text {
   "At the table: {@seating.everyone().map(player => player.name).join(", ")}."
+}
+
+// What's going on, and what this player should do about it.
+fn Game.situation(self, player: Player) -> Text {
+  match @phase {
+    :gathering => wording.gathering(min_players - @seating.present().size)
+    :resting(beats) => "The next round begins in {@pace * beats}."
+    :writing(draft) if draft.writer == player => {
+      wording.assignment(draft.word, @pace * draft.beats_left)
+    }
+    :writing(draft) => "{draft.writer.name} has the word, and is writing a clue."
+    :falling(round) => wording.role(round, player)
+  }
 }
 
 fn Game.tell(edit self, player: Player, text: Str) {

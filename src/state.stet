@@ -54,6 +54,13 @@ pub fn obey(player: Player, command: Command) {
   })
 }
 
+pub fn beat() {
+  shared_state.change(Shared, (state, tx) => {
+    state.game.beat()
+    state.deliver_mail(edit tx)
+  })
+}
+
 pub fn mail_signal(player: Player) -> tasks.Notify { mail_arrived.derive(player.id) }
 
 pub fn has_mail(player: Player) -> Bool {
