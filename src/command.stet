@@ -1,11 +1,14 @@
 // The lines that a seated player can type.
 
-pub type Command = clue(Text) | who | help | quit | blank | unknown
+pub type Command = clue(Text) | look | guess(Text) | lean | who | help | quit | blank | unknown
 
 pub fn parse(line: Str) -> Command {
   (verb, rest) = line.trim().cut(' ')
   match (verb.lower_ascii()[..], rest) {
     ("clue", _) => :clue(rest else "")
+    ("look", none) => :look
+    ("guess", _) => :guess(rest else "")
+    ("lean", none) => :lean
     ("who", none) => :who
     ("help", none) => :help
     ("quit", none) => :quit
@@ -16,5 +19,6 @@ pub fn parse(line: Str) -> Command {
 
 expect parse(each("WHO", " who ", "Who")) == :who
 expect parse("Clue Who am I?") == :clue("Who am I?")
+expect parse("GUESS light house") == :guess("light house")
 expect parse("  ") == :blank
 expect parse(each("dance", "who is it")) == :unknown

@@ -3,9 +3,9 @@
 import random
 import ./command { Command }
 import ./player { Player }
-import ./round { Round }
+import ./round { Refusal, Round }
 import ./seating { JoinRefusal, Seating }
-import ./star { Star }
+import ./star { Star, spell }
 import ./wording
 import ./words { Deck }
 
@@ -46,6 +46,7 @@ pub fn Game.join(edit self, name: Str) -> Player fails JoinRefusal {
 
 pub fn Game.leave(edit self, player: Player) {
   @seating.leave(player)
+  if edit @phase is :falling(round) { round.leave(player) }
   @tell_everyone("{player.name} has left.")
   @settle()
 }
@@ -58,6 +59,9 @@ pub fn Game.obey(edit self, player: Player, command: Command) {
 
   match command {
     :clue(text) => @write_clue(player, text)
+    :look => @look(player) catch refusal { @tell(player, wording.refusal(refusal)) }
+    :guess(text) => @guess(player, text) catch refusal { @tell(player, wording.refusal(refusal)) }
+    :lean => @lean(player) catch refusal { @tell(player, wording.refusal(refusal)) }
     :who => @tell(player, "{@who_is_here()}\n{@situation(player)}")
     :help => @tell(player, wording.help)
     :unknown => @tell(player, "That isn't a command. HELP lists them.")
@@ -149,6 +153,38 @@ fn Game.let_fall(edit self) {
   if round.is_over() { return }
   for player in @seating.everyone() {
     @mail.push(Mail { to: player, text: wording.screen(round, player, @pace) })
+  }
+}
+
+fn Game.look(edit self, player: Player) fails Refusal {
+  :falling(round) = edit @phase else fail :round_is_over
+  remains = round.look(player)
+  stake = round.watcher_stake()
+  @tell(player, "\n  {spell(remains)}\n\nYou have one GUESS, for {stake} points.")
+  @tell_others(player, "{player.name} looks, for {stake} points.")
+}
+
+fn Game.guess(edit self, player: Player, text: Str) fails Refusal {
+  :falling(round) = edit @phase else fail :round_is_over
+  guess = words.parse_guess(text) else return @tell(player, "Type GUESS and then one word.")
+  if player == round.hole {
+    // The table sees a miss only as a lean.
+    if not round.guess_as_hole(player, guess).is_right {
+      @tell(player, "That isn't the word. Nobody else knows that, and you can still LEAN.")
+      @lean(player)
+    }
+  } else {
+    @tell(player, wording.verdict(round.guess(player, guess)))
+    @tell_others(player, "{player.name} has answered.")
+  }
+}
+
+fn Game.lean(edit self, player: Player) fails Refusal {
+  :falling(round) = edit @phase else fail :round_is_over
+  if round.lean(player) {
+    @tell_everyone("The black hole has leaned closer.")
+  } else {
+    @tell(player, "You can't lean any closer just yet.")
   }
 }
 

@@ -104,5 +104,91 @@ test "if the next black hole leaves during the writing, someone else takes the r
   game.leave(hal)
   _ = game.say(wren, "clue cider fruit")
   game.beat()
-  expect game.heard(ann).contains("You are the BLACK HOLE.")
+  expect game.heard(ann).contains("You are the BLACK HOLE,")
+}
+
+test "a look shows just the letters that the black hole lacks" {
+  var game = lit_game()
+  game.beats(4)
+  inside = game.heard(hal).lines().last_items(2)[0].char_list()
+  outside = game.say(ann, "look").lines()[1].char_list()
+  expect inside.count(c => c == '·') == 6 and outside.count(c => c == '·') == 4
+  merged = List.filled_by(inside.size, i => if inside[i] == '·' { outside[i] } else { inside[i] })
+  expect merged == "  CIDER FRUIT".char_list()
+  expect game.heard(hal) == "ann looks, for 46 points."
+  game.beat()
+  expect game.heard(ann) == "5 of 10 letters left, 2 still waiting. GUESS for 46."
+}
+
+test "a refused command costs nothing, and the table doesn't hear of it" {
+  var game = lit_game()
+  _ = game.heard(bob)
+  expect game.say(ann, "guess apple") == "LOOK first, and then GUESS."
+  expect game.say(hal, "look") == "You aren't one of this round's watchers."
+  expect game.say(wren, "guess apple") == "You aren't one of this round's watchers."
+  expect game.say(ann, "lean") == "Only the black hole can do that."
+  expect game.say(hal, "guess") == "Type GUESS and then one word."
+  expect game.heard(bob) == ""
+  _ = game.say(ann, "look")
+  expect game.say(ann, "guess Apple!") == "Right! Your 10 points are safe."
+}
+
+test "the black hole's hit swallows whoever is still waiting" {
+  var game = lit_game()
+  game.beats(2)
+  _ = game.say(ann, "look")
+  _ = game.say(ann, "guess apple")
+  game.beats(3)
+  _ = game.say(bob, "look")
+  expect game.say(hal, "guess apple").starts_with("""
+
+    THE BLACK HOLE HAS THE WORD.
+    The word was APPLE, and the clue was: CIDER FRUIT
+       +28  wren wrote it
+       +55  hal was the black hole, and guessed APPLE
+       +28  ann guessed APPLE
+        +0  bob was swallowed
+    """)
+  expect game.say(bob, "guess apple") == "No star is lit just now."
+}
+
+test "the table can't tell the black hole's miss from a lean" {
+  var missed = lit_game(), leaned = lit_game()
+  if each(true, false) {
+    _ = missed.say(hal, "lean")
+    _ = leaned.say(hal, "lean")
+  }
+
+  _ = missed.say(hal, "guess pear")
+  _ = leaned.say(hal, "lean")
+  missed.beats(14)
+  leaned.beats(14)
+  for player in [wren, ann] {
+    heard = missed.heard(player)
+    expect heard.count("The black hole has leaned closer.") == 1
+    expect heard == leaned.heard(player)
+    expect missed.say(player, "who") == leaned.say(player, "who")
+  }
+}
+
+test "a dropped watcher isn't waited for, and can't come back for a second look" {
+  var game = lit_game()
+  _ = game.say(ann, "look")
+  game.leave(ann)
+  again = game.join("ann")
+  expect game.say(again, "look") == "You aren't one of this round's watchers."
+  _ = game.say(bob, "look")
+  expect game.say(bob, "guess pear").contains("Nobody is left waiting")
+}
+
+test "the round goes on without its writer or its black hole, and nobody inherits the hole" {
+  var game = lit_game()
+  game.leave(wren)
+  game.leave(hal)
+  impostor = game.join("hal")
+  game.beats(5)
+  expect not game.heard(impostor).contains("·")
+  expect game.say(impostor, "guess apple") == "You aren't one of this round's watchers."
+  _ = game.say(ann, "look")
+  expect game.say(ann, "guess apple") == "Right! Your 55 points are safe."
 }

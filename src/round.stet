@@ -163,6 +163,10 @@ pub fn Round.guess(edit self, player: Player, guess: Str) -> Answer fails Refusa
   answer
 }
 
+pub fn Round.may_guess_as_hole(self, player: Player) -> Bool {
+  player == @hole and @hole_answer is none
+}
+
 // Spends the black hole's guess.
 pub fn Round.guess_as_hole(edit self, player: Player, guess: Str) -> Answer fails Refusal {
   claim succeeds == old (not @is_over() and player == @hole and @hole_answer is none)

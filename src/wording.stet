@@ -1,7 +1,7 @@
 // The longer things that the server says. Whatever is secret in a Round is asked for in the name of
 // the player who will read it.
 import ./player { Player }
-import ./round { Round }
+import ./round { Answer, Refusal, Round, Watch }
 import ./star { ClueFault, max_letters, min_letters, spell }
 import ./woodcut
 
@@ -15,8 +15,13 @@ pub const banner = """
 pub const help = """
   The writer winds a clue to a secret word into a star. Letter by letter it
   falls into the black hole, where one player sits reading. The rest watch.
+  The later you look, the more a right answer pays. But if the black hole
+  gets the word first, everyone who hasn't answered gets nothing.
 
     CLUE <text>    the writer: set the clue
+    LOOK           a watcher, once: read whatever the star has left
+    GUESS <word>   a watcher after looking, or the black hole: one try
+    LEAN           the black hole: bluff. A wrong guess looks just the same
     WHO            see who is here, and what's going on
     HELP, QUIT
   """
@@ -44,40 +49,106 @@ pub fn clue_fault(fault: ClueFault) -> Text {
   }
 }
 
+pub table refusal(reason: Refusal) -> Str {
+  :round_is_over   => "No star is lit just now."
+  :not_watching    => "You aren't one of this round's watchers."
+  :not_the_hole    => "Only the black hole can do that."
+  :already_looked  => "You've had your one look."
+  :look_first      => "LOOK first, and then GUESS."
+  :already_guessed => "You've had your one guess."
+}
+
 pub fn role(round: Round, player: Player) -> Text {
   if player == round.hole {
-    return "You are the BLACK HOLE. Only you see the letters that fall."
+    return """
+      You are the BLACK HOLE, and only you see the letters that fall.
+      You have one GUESS. LEAN whenever you like, to rattle the watchers.
+      """
   }
 
-  part = if player == round.writer {
-    "Your work is done."
+  advice = if player == round.writer {
+    "All that you can do now is hope."
   } else if round.has_role(player) {
-    "You are a WATCHER."
+    "You are a WATCHER. Hold off as long as you dare, then LOOK and GUESS."
   } else {
     "You sit this one out."
   }
 
-  "{round.writer.name}'s star is lit, and {round.hole.name} is the black hole. {part}"
+  "{round.writer.name}'s star is lit, and {round.hole.name} is the black hole.\n{advice}"
 }
 
 // What a player is shown on each beat.
 pub fn screen(round: Round, player: Player, pace: Duration) -> Text {
   left = round.letters_left()
-  status = if left > 0 {
-    "{left} of {round.letters()} letters left."
+  progress = if left > 0 {
+    "{left} of {round.letters()} letters left"
   } else {
-    "The star is gone. {pace * round.beats_left()} left."
+    "The star is gone. {pace * round.beats_left()} left"
   }
 
-  if round.swallowed_for(player) is some(marks) { return "\n  {spell(marks)}\n{status}" }
-  "\n{woodcut.draw(left, round.letters())}\n{status}"
+  status = "{progress}, {round.waiting()} still waiting."
+  if round.swallowed_for(player) is some(marks) {
+    offer = if round.may_guess_as_hole(player) {
+      " GUESS now for {round.hole_stake()}."
+    } else {
+      ""
+    }
+
+    return "\n  {spell(marks)}\n{status}{offer}"
+  }
+
+  picture = "\n{woodcut.draw(left, round.letters())}\n"
+  match round.watchers.get(player) {
+    some(:holding) => "{picture}{status} LOOK now for {round.watcher_stake()}."
+    // A picture would scroll away the letters that they're puzzling over.
+    some(:looked(stake)) => "{status} GUESS for {stake}."
+    some(:answered(_)) | some(:gone) | none => "{picture}{status}"
+  }
+}
+
+pub fn verdict(answer: Answer) -> Text {
+  if answer.is_right {
+    "Right! Your {answer.stake} points are safe."
+  } else {
+    "That isn't the word."
+  }
 }
 
 pub fn ending(round: Round, player: Player) -> Text {
-  var lines: List<Text> = ["\nThe star has gone out."]
-  if round.reveal_for(player) is some(secrets) {
-    lines.push("The word was {secrets.word.upper_ascii()}, and the clue was: {secrets.clue}")
+  headline = if round.has_hole_won() {
+    "THE BLACK HOLE HAS THE WORD."
+  } else if round.waiting() == 0 {
+    "Nobody is left waiting, and the black hole goes hungry."
+  } else {
+    "The star has gone out."
+  }
+
+  secrets = round.reveal_for(player) else return "\n{headline}"
+  var lines: List<Text> = [
+    "\n{headline}",
+    "The word was {secrets.word.upper_ascii()}, and the clue was: {secrets.clue}",
+  ]
+  for (someone, points) in round.payouts() {
+    outcome = if someone == round.writer {
+      "wrote it"
+    } else if round.watchers.get(someone) is some(watch) {
+      watcher_outcome(watch, round.has_hole_won())
+    } else {
+      "was the black hole, and {secrets.hole_answer.map(a => guessed(a)) else "never guessed"}"
+    }
+
+    lines.push("{"+{points}".pad_start(6)}  {someone.name} {outcome}")
   }
 
   lines.join("\n")
 }
+
+fn watcher_outcome(watch: Watch, has_hole_won: Bool) -> Text {
+  match watch {
+    :answered(answer) => guessed(answer)
+    :holding | :looked(_) => if has_hole_won { "was swallowed" } else { "waited too long" }
+    :gone => "left"
+  }
+}
+
+fn guessed(answer: Answer) -> Text { "guessed {answer.guess.upper_ascii()}" }
