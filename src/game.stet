@@ -4,6 +4,7 @@ import random
 import ./command { Command }
 import ./player { Player }
 import ./round { Refusal, Round }
+import ./scores { Scores }
 import ./seating { JoinRefusal, Seating }
 import ./star { Star, spell }
 import ./wording
@@ -27,6 +28,7 @@ pub type Game {
   rng: random.Rng,
   deck: Deck = Deck(),
   seating: Seating = Seating(),
+  scores: Scores? = none,  // none between games
   phase: Phase = :gathering,
   mail: List<Mail> = [],
 }
@@ -49,6 +51,7 @@ pub fn Game.leave(edit self, player: Player) {
   if edit @phase is :falling(round) { round.leave(player) }
   @tell_everyone("{player.name} has left.")
   @settle()
+  if @seating.everyone().is_empty() { @scores = none }  // The next party starts afresh.
 }
 
 pub fn Game.obey(edit self, player: Player, command: Command) {
@@ -106,7 +109,9 @@ fn Game.deal(edit self) {
   writer = @seating.pick_writer()
   word = @deck.draw(edit @rng)
   @phase = :writing(Draft { writer, word })
-  @tell_everyone("\n=== A new round ===")
+  scores = @scores else Scores(@seating.present().size)
+  @tell_everyone("\n=== Round {scores.played + 1} of {scores.rounds} ===")
+  @scores = scores
   for player in @seating.everyone() { @tell(player, @situation(player)) }
 }
 
@@ -190,11 +195,26 @@ fn Game.lean(edit self, player: Player) fails Refusal {
 
 fn Game.finish(edit self, round: Round) {
   for player in @seating.everyone() { @tell(player, wording.ending(round, player)) }
+  edit scores = @scores else panic("a round was dealt without a score")
+  scores.add_round(round.payouts())
+  if scores.is_final() {
+    @tell_everyone(wording.game_over(scores))
+    @scores = none
+  } else {
+    @tell_everyone(wording.standings(scores))
+  }
+
   @rest()
 }
 
 fn Game.who_is_here(self) -> Text {
-  "At the table: {@seating.everyone().map(player => player.name).join(", ")}."
+  names = @seating.everyone().map(player => {
+    if @seating.is_away(player) { "{player.name} (away)" } else { player.name }
+  })
+
+  var text = "At the table: {names.join(", ")}."
+  if @scores is some(scores) and scores.played > 0 { text.add("\n{wording.standings(scores)}") }
+  text
 }
 
 // What's going on, and what this player should do about it.

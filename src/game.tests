@@ -192,3 +192,40 @@ test "the round goes on without its writer or its black hole, and nobody inherit
   _ = game.say(ann, "look")
   expect game.say(ann, "guess apple") == "Right! Your 55 points are safe."
 }
+
+// Plays the round that has been dealt, in which `winner` answers halfway, if their role allows.
+fn Game.play_round(edit self, winner: Player) {
+  :writing(draft) = copy @phase else panic("nothing was dealt")
+  @obey(draft.writer, :clue("0123456789"))
+  @beats(1 + 5)
+  @obey(winner, :look)
+  @obey(winner, :guess(draft.word))
+  while @phase is not :writing(_) { @beat() }
+}
+
+test "four players play eight rounds, the best one wins, and the next game starts from nothing" {
+  var game = dealt_game()
+  for _ in 0..8 { game.play_round(ann) }
+
+  // In each lap, ann wins 55 as the black hole, and as a watcher when wren and bob write.
+  expect game.heard(hal).contains("""
+    === Game over: ann wins! ===
+    Scores: ann 330, bob 110, wren 110, hal 0.
+
+    The next round begins in 15s.
+
+    === Round 1 of 8 ===
+    """)
+  expect not game.say(hal, "who").contains("Scores")
+}
+
+test "a player who drops keeps their points, unless the table empties" {
+  var game = dealt_game()
+  game.play_round(ann)
+  game.leave(ann)
+  again = game.join("ann")
+  expect game.heard(again).contains("Scores: ann 55, wren 55, bob 0, hal 0.")
+  for player in [wren, hal, again, bob] { game.leave(player) }
+  newcomer = game.join("ann")
+  expect not game.heard(newcomer).contains("Scores")
+}

@@ -2,6 +2,7 @@
 // the player who will read it.
 import ./player { Player }
 import ./round { Answer, Refusal, Round, Watch }
+import ./scores { Scores }
 import ./star { ClueFault, max_letters, min_letters, spell }
 import ./woodcut
 
@@ -22,7 +23,7 @@ pub const help = """
     LOOK           a watcher, once: read whatever the star has left
     GUESS <word>   a watcher after looking, or the black hole: one try
     LEAN           the black hole: bluff. A wrong guess looks just the same
-    WHO            see who is here, and what's going on
+    WHO            see who is here, the scores, and what's going on
     HELP, QUIT
   """
 
@@ -152,3 +153,17 @@ fn watcher_outcome(watch: Watch, has_hole_won: Bool) -> Text {
 }
 
 fn guessed(answer: Answer) -> Text { "guessed {answer.guess.upper_ascii()}" }
+
+pub fn standings(scores: Scores) -> Text {
+  "Scores: {scores.standings().map(((name, points)) => "{name} {points}").join(", ")}."
+}
+
+pub fn game_over(scores: Scores) -> Text {
+  result = match scores.leaders() {
+    [] => "Nobody scored, so the dark wins."
+    [winner] => "{winner} wins!"
+    else => "{scores.leaders().join(" and ")} share the win!"
+  }
+
+  "\n=== Game over: {result} ===\n{standings(scores)}\n"
+}
