@@ -229,3 +229,95 @@ test "a player who drops keeps their points, unless the table empties" {
   newcomer = game.join("ann")
   expect not game.heard(newcomer).contains("Scores")
 }
+
+type Name = wren | hal | ann | bob | cy
+type Line = look | right_guess | wrong_guess | lean | clue | who | help
+type Step = beats(Beats) | types(Name, Line) | comes_or_goes(Name)
+type Beats = Int where 1 <= it <= 6
+
+fn Game.take_step(edit self, step: Step, word: Str) {
+  match step {
+    :beats(count) => @beats(count)
+    :comes_or_goes(name) => {
+      if @named(name) is some(player) { @leave(player) } else { _ = @join(name.name) }
+    }
+    :types(name, line) => {
+      player = @named(name) else return
+      @obey(player, match line {
+        :look => :look
+        :right_guess => :guess(word)
+        :wrong_guess => :guess("nothing")
+        :lean => :lean
+        :clue => :clue("0123456789")
+        :who => :who
+        :help => :help
+      })
+    }
+  }
+}
+
+fn Game.named(self, name: Name) -> Player? {
+  @seating.everyone().first_where(player => player.name == name.name)
+}
+
+// Two tables do the same things with different secrets. So a leak of the word, in any spelling,
+// makes their mail differ, and each of the clue's letters that is sent can be counted.
+test "whatever players do, nobody is sent text that they haven't earned" (steps: List<Step>) {
+  var one = lit_game("apple", "$$$$$ $$$$$"), other = lit_game("volcano", "&&&&& &&&&&")
+  var fallen = 0, may_look = Set.of([ann, bob])
+  expect one.take_mail() == other.take_mail()
+  for step in steps {
+    for part in if step is :beats(count) { List.filled(count, Step.beats(1)) } else { [step] } {
+      one.take_step(part, "apple")
+      other.take_step(part, "volcano")
+      mail = one.take_mail()
+      other_mail = other.take_mail()
+      expect mail.size == other_mail.size
+      if one.phase is not :falling(_) {
+        latecomers = one.seating.everyone().filter(player => player.id > bob.id)
+        for at, item in mail {
+          if latecomers.has(item.to) { expect item == other_mail[at] }
+        }
+
+        return
+      }
+
+      if part is :beats(_) { fallen = min(fallen + 1, 10) }
+      expect mail.map(item => Mail { ..item, text: item.text.replace("$", "&") }) == other_mail
+      for player in one.seating.everyone() {
+        is_looking = part is :types(name, :look) and name.name == player.name
+        earned = if player == hal and part is :beats(_) {
+          fallen
+        } else if is_looking and may_look.has(player) {
+          may_look.swap_remove(player)
+          10 - fallen
+        } else {
+          0
+        }
+
+        expect mail.filter(item => item.to == player).sum(item => item.text.count("$")) == earned
+      }
+    }
+  }
+}
+
+test "whoever comes, goes or falls silent, the table moves on" (steps: List<Step>) {
+  var game = each(Game(3s, seed: 1), dealt_game(), lit_game())
+  for step in steps {
+    game.mail.clear()
+    game.take_step(step, "apple")
+    expect game.mail.all(mail => game.seating.has(mail.to))
+    if game.phase is :gathering { expect game.seating.present().size < 3 }
+    if game.phase is :falling(round) {
+      for watcher, watch in round.watchers {
+        expect game.seating.has(watcher) or not watch.is_waiting()
+      }
+    }
+  }
+
+  // From here on nobody types, and the longest wait is a silent writer's and then a rest.
+  game.mail.clear()
+  game.beats(30 + 5)
+  is_dealt = game.mail.any(mail => mail.text.contains("=== Round"))
+  expect is_dealt or game.seating.present().size < 3
+}
