@@ -1,6 +1,6 @@
 // These tests run the real main on a simulated network and clock.
 import tasks
-import server/scenarios { checkpoint, close, send_sigterm, write_bytes }
+import server/scenarios { checkpoint, close, send_sigterm, wait, write_bytes }
 
 with scenarios
 
@@ -67,5 +67,75 @@ test "a shutdown says goodbye, and doesn't wait for anyone" {
     expect receive("ann") == "The server is shutting down.\r\n"
     close("ann")
     expect since.exit_codes() == [0]
+  })
+}
+
+// Reads on until `text` arrives, and returns all that was read.
+fn await_text(connection: Str, text: Str) -> Text {
+  var heard = ""
+  for _ in 0..1000 {
+    heard.add(receive(connection))
+    if heard.contains(text) { return heard }
+  }
+
+  panic("the text never came")
+}
+
+// Seats wren (the writer), hal (the black hole), ann and bob, lights a star, and returns its word.
+fn light_a_star() -> Text {
+  sit_down(["wren", "hal", "ann", "bob"])
+  (_, rest) = await_text("wren", "The secret word is ").cut_text("The secret word is ")
+  (word, _) = (rest else "").cut('.')
+  _ = send("wren", "CLUE 01234 56789\n")
+  _ = await_text("ann", "You are a WATCHER.")
+  word
+}
+
+test "a round is played over the network, a letter every three seconds" {
+  with_server(() => {
+    word = light_a_star()
+    wait(15s)
+    expect receive("hal").ends_with("5 of 10 letters left, 2 still waiting. GUESS now for 55.\r\n")
+    expect send("ann", "LOOK\r\n").ends_with("You have one GUESS, for 55 points.\r\n")
+    expect send("ann", "GUESS {word}\r\n").starts_with("Right!")
+    expect not receive("bob").contains(word)
+    close("bob")
+    expect receive("wren").contains("Scores: ann 55, wren 55, bob 0, hal 0.")
+    _ = await_text("hal", "You are the WRITER.")
+  })
+}
+
+test "a watcher who races the black hole is either safe or swallowed, and is told which" {
+  with_server(() => {
+    word = light_a_star()
+    _ = send("ann", "LOOK\n")
+    replies = simulate(only: [], () => tasks.map(["ann", "hal"], name => {
+      send(name, "GUESS {word}\nGUESS {word}\n")
+    }))
+
+    ending = receive("wren")
+    expect ending.count("THE BLACK HOLE HAS THE WORD.") == 1
+    is_safe = replies[0].contains("Right!")
+    expect ending.contains(if is_safe { "+10  ann guessed" } else { "+0  ann was swallowed" })
+  })
+}
+
+test "the writer's dropped connection passes the turn on" {
+  with_server(() => {
+    sit_down(["wren", "hal", "ann", "bob"])
+    _ = await_text("wren", "You are the WRITER.")
+    close("wren")
+    wait(15s)
+    expect receive("hal").contains("You are the WRITER.")
+  })
+}
+
+test "a player who stops reading delays nobody, and loses their seat" {
+  with_server(() => {
+    _ = light_a_star()
+    _ = write_bytes("bob", "HELP\n".repeat(1000), 0s)
+    wait(15s)
+    expect receive("hal").contains("5 of 10 letters left")
+    _ = await_text("ann", "bob has left.")
   })
 }
