@@ -154,6 +154,8 @@ fn Game.light(edit self, draft: Draft, star: Star) {
 
 fn Game.let_fall(edit self) {
   :falling(round) = edit @phase else panic("no star is lit")
+
+  // allow(slow-guard): it counts one clue's letters and one table's watchers, once a beat.
   round.beat(@rng.below(1 << 40))
   if round.is_over() { return }
   for player in @seating.everyone() {

@@ -230,6 +230,17 @@ pub fn Round.writer_points(self) -> Int {
 // What each player with a role has won. Ask only at the end, since it shows who was right.
 pub fn Round.payouts(self) -> List<(Player, Int)> {
   require @is_over()
+  claim result.size == 2 + @watchers.size
+  claim result[0] == (@writer, @writer_points())
+  claim result[1] == (@hole, if @hole_answer is some(hit) and hit.is_right { hit.stake } else { 0 })
+
+  // A right answer is paid its stake, whatever happened later, and no other watcher gets anything.
+  claim every payout in result[2..] {
+    @watchers.get(payout.0) is some(watch)
+      and payout.1 == if watch is :answered(answer) and answer.is_right { answer.stake } else { 0 }
+  }
+
+  claim every watcher, watch in @watchers { result.has((watcher, watch.points())) }
 
   hole_points = @hole_answer?.points() else 0
   var payouts: List<(Player, Int)> = [(@writer, @writer_points()), (@hole, hole_points)]

@@ -63,10 +63,18 @@ pub fn Star.peel(edit self, dice: Size) {
 }
 
 // What a watcher who looks can read.
-pub fn Star.remains(self) -> List<Mark> { @letters_at(:in_star) }
+pub fn Star.remains(self) -> List<Mark> {
+  claim result.count(mark => mark is :letter(_)) == @left()
+
+  @letters_at(:in_star)
+}
 
 // What the black hole can read.
-pub fn Star.swallowed(self) -> List<Mark> { @letters_at(:in_hole) }
+pub fn Star.swallowed(self) -> List<Mark> {
+  claim result.count(mark => mark is :letter(_)) == @fallen()
+
+  @letters_at(:in_hole)
+}
 
 fn Star.letters_at(self, side: Place) -> List<Mark> {
   List.filled_by(@places.size, at => {
