@@ -21,3 +21,26 @@
    answered loses anything. If it misses, the table can't tell that from a lean.
 6. A dropped, silent or slow connection never stalls the table.
 7. Roles rotate: everyone who stays gets their turn to write and to be the black hole.
+
+## Other rules that a player would notice
+- A server has one table. A name is 1 to 16 ASCII letters or digits, shown in lower case, and has to
+  be given within five minutes.
+- A clue is printable ASCII, shown in capitals. Digits and punctuation count as letters and fall
+  like them, in random order. Both sides see where the spaces are.
+- A clue can't contain the word, forward or backward, however it's spaced or punctuated.
+- A guess ignores case, spaces, hyphens and a closing `.`, `!` or `?`, and the word with a plural
+  ending counts. One that isn't a word of up to 30 letters is refused, and isn't spent.
+- A watcher who has looked but not guessed is still waiting, and can be swallowed. Until they guess,
+  they get a line for each letter in place of the picture, so that what they read stays on screen.
+- The table is told who looks and who answers. Only the guesser is told if they were right, until
+  the round ends.
+- The table hears of one lean for each letter at most, counting the black hole's miss.
+- Someone who joins after the star is lit, or drops and comes back, sits out that round, and joins
+  the back of the line to write.
+- Points go by name, so they survive a drop. They're cleared when the game ends or the table empties.
+- A round is called off, and isn't counted, if its writer leaves or fewer than three players remain
+  before the star is lit. After that it goes on whoever leaves, even the black hole.
+- A writer who runs out of time gets no roles until they send any line.
+- There are 15 seconds between rounds. No word repeats until all have been dealt.
+- A player who is 256 KB behind, or has blocked the server's writes for a minute, is disconnected.
+- A line of over 1,024 bytes is refused. Before a name has been given, it ends the connection.
