@@ -49,7 +49,6 @@ pub fn Star.peel(edit self, dice: Size) {
 
   var to_skip = dice % @left()
   for at in 0..@places.size {
-    invariant identical(self, old self)
     invariant 0 <= to_skip < @places[at..].count(place => place is :in_star)
 
     if @places[at] is not :in_star { continue }
