@@ -42,6 +42,20 @@ pub type Round {
 // Each of `players` who has no other role watches.
 pub fn Round.new(writer: Player, hole: Player, players: [Player], word: Str, star: Star) -> Round {
   require writer != hole
+  claim result.writer == writer and result.hole == hole
+  claim result.word == word and identical(result.star, star)
+
+  // Every other player has their look and their guess to come, and nobody else has a role.
+  claim every player: Player {
+    if players.has(player) and player != writer and player != hole {
+      result.watchers.get(player) == Watch.holding
+    } else {
+      not result.watchers.has(player)
+    }
+  }
+
+  claim result.hole_answer is none and not result.has_leaned
+  claim result.beats_left() == star.left() + last_call_beats
 
   var watchers = Map<Player, Watch>()
   for player in players {
@@ -86,7 +100,14 @@ pub fn Round.waiting(self) -> Int { @watchers.count((_, watch) => watch.is_waiti
 pub fn Round.has_hole_won(self) -> Bool { @hole_answer is some(answer) and answer.is_right }
 
 // A miss by the black hole mustn't shorten the last call, since that would give the miss away.
-pub fn Round.is_over(self) -> Bool { @has_hole_won() or @beats_left() == 0 or @waiting() == 0 }
+pub fn Round.is_over(self) -> Bool {
+  claim result
+    == ((@hole_answer is some(answer) and answer.is_right)
+      or (@star.left() == 0 and @last_call == 0)
+      or every _, watch in @watchers { watch is :answered(_) | :gone })
+
+  @has_hole_won() or @beats_left() == 0 or @waiting() == 0
+}
 
 pub fn Round.has_role(self, player: Player) -> Bool {
   player == @writer or player == @hole or @watchers.has(player)
@@ -106,7 +127,11 @@ pub fn Round.swallowed_for(self, player: Player) -> List<Mark>? {
 }
 
 pub fn Round.reveal_for(self, player: Player) -> Reveal? {
-  claim (result is not none) == (@is_over() and @has_role(player))
+  claim (result is not none)
+    == (@is_over() and (player == @writer or player == @hole or @watchers.has(player)))
+  claim if result is some(shown) {
+    shown.word == @word and shown.clue == @star.clue and shown.hole_answer == @hole_answer
+  }
 
   if not @is_over() or not @has_role(player) { return none }
   Reveal { word: @word, clue: @star.clue, hole_answer: @hole_answer }
@@ -117,6 +142,7 @@ pub fn Round.beat(edit self, dice: Size) {
   require not @is_over()
   claim @beats_left() == old @beats_left() - 1
   claim if old @star.left() > 0 { @watcher_stake() > old @watcher_stake() }
+  claim @star.follows(old @star) and @star.left() == max(old @star.left() - 1, 0)
   claim identical(self, Round { ..old self, star: @star, last_call: @last_call, has_leaned: false })
 
   @has_leaned = false

@@ -36,16 +36,18 @@ pub fn Star.fallen(self) -> Int { @places.count(place => place is :in_hole) }
 
 pub fn Star.size(self) -> Int { @left() + @fallen() }
 
+// Whether this is the same clue as before, and nothing has come back out of the hole.
+pub spec fn Star.follows(self, before: Star) -> Bool {
+  @clue == before.clue and every at, place in before.places {
+    if place is :in_hole { @places[at] is :in_hole }
+  }
+}
+
 // Moves one letter into the hole. `dice` is a random number that picks it.
 pub fn Star.peel(edit self, dice: Size) {
   require @left() > 0
   claim @left() == old @left() - 1 and @fallen() == old @fallen() + 1
-  claim @clue == old @clue
-
-  // Nothing comes back out.
-  claim every at, place in old @places {
-    if place is :in_hole { @places[at] is :in_hole }
-  }
+  claim @follows(old self)
 
   var to_skip = dice % @left()
   for at in 0..@places.size {

@@ -28,8 +28,16 @@ pub fn parse_guess(text: Str) -> Text? {
 
 // A regular plural counts.
 pub fn is_match(guess: Str, word: Str) -> Bool {
+  claim result == (guess == word or is_plural(guess, word))
+
   if guess.strip_prefix(word) is some(ending) { return ending is "" | "s" | "es" }
   word.strip_suffix("y") is some(stem) and guess.strip_prefix(stem) is some("ies")
+}
+
+spec fn is_plural(guess: [u8], word: [u8]) -> Bool {
+  guess == word + "s"
+    or guess == word + "es"
+    or (word.last() == 'y' and guess == word[..word.size - 1] + "ies")
 }
 
 // Whether the clue spells the word, forward or backward, however it's spaced or punctuated.
