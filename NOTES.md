@@ -37,6 +37,9 @@
 - The table hears of one lean for each letter at most, counting the black hole's miss.
 - Someone who joins after the star is lit, or drops and comes back, sits out that round, and joins
   the back of the line to write.
+- The black hole is whoever is next in line to write. But once a player has gone two laps of the
+  table without that role, as when the one before them never writes, it goes to whoever has waited
+  longest. They keep their place in the line to write.
 - Points go by name, so they survive a drop. They're cleared when the game ends or the table empties.
 - A round is called off, and isn't counted, if its writer leaves or fewer than three players remain
   before the star is lit. After that it goes on whoever leaves, even the black hole.

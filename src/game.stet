@@ -143,7 +143,7 @@ fn Game.write_clue(edit self, player: Player, text: Str) {
 
 // The other roles are only given now, so someone who came or went during the writing is no trouble.
 fn Game.light(edit self, draft: Draft, star: Star) {
-  hole = @seating.hole_for(draft.writer)
+  hole = @seating.pick_hole(draft.writer)
   round = Round(draft.writer, hole, @seating.present(), draft.word, star)
   @phase = :falling(round)
   for player in @seating.everyone() {

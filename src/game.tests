@@ -230,6 +230,29 @@ test "a player who drops keeps their points, unless the table empties" {
   expect not game.heard(newcomer).contains("Scores")
 }
 
+// The black hole is normally whoever writes next, so hal's turn comes only when wren writes.
+test "a player still gets to be the black hole if the one before them never writes" {
+  does_drop = each(true, false)
+  var game = dealt_game(), holes = Set<Text>()
+  for _ in 0..16 {
+    while game.phase is not :writing(_) { game.beat() }
+    :writing(draft) = copy game.phase else panic("nothing was dealt")
+    if draft.writer.name != "wren" {
+      game.obey(draft.writer, :clue("0123456789"))
+      game.beat()
+      if game.phase is :falling(round) { holes.add(round.hole.name) }
+    } else if does_drop {
+      game.leave(draft.writer)
+      _ = game.join("wren")
+    } else {
+      game.beats(writing_beats)
+      game.obey(draft.writer, :blank)
+    }
+  }
+
+  expect holes.has("hal") and holes.has("ann") and holes.has("bob")
+}
+
 type Name = wren | hal | ann | bob | cy
 type Line = look | right_guess | wrong_guess | lean | clue | who | help
 type Step = beats(Beats) | types(Name, Line) | comes_or_goes(Name)

@@ -2,9 +2,11 @@
 import ./player { Player }
 
 pub const max_players = 100
+const overdue_laps = 2
 
 // Someone who let their turn to write run out is away, and gets no role until they type again.
-type Seat { player: Player, is_away: Bool = false }
+// `stars_waited` counts the stars that were lit since they sat down or were last the black hole.
+type Seat { player: Player, is_away: Bool = false, stars_waited: Int = 0 }
 
 pub type Seating { seats: List<Seat> = [], next_id: Int = 0 }
 
@@ -46,9 +48,19 @@ pub fn Seating.pick_writer(edit self) -> Player {
   writer
 }
 
-// The black hole is whoever will write next, so one line shares out both roles.
-pub fn Seating.hole_for(self, writer: Player) -> Player {
-  @present().first_where(player => player != writer) else panic("the writer is alone")
+// The black hole is whoever will write next, so one line shares out both roles. But that skips a
+// player each time that the one before them doesn't write, so someone who is overdue goes first.
+// One missed turn isn't made up, since that would make another player miss one, and so on forever.
+pub fn Seating.pick_hole(edit self, writer: Player) -> Player {
+  candidates = @seats.filter(seat => not seat.is_away and seat.player != writer)
+  longest = candidates.max_by(seat => seat.stars_waited) else panic("the writer is alone")
+  is_overdue = longest.stars_waited >= overdue_laps * @seats.size
+  hole = if is_overdue { longest.player } else { candidates[0].player }
+  for edit seat in @seats {
+    seat.stars_waited = if seat.player == hole { 0 } else { seat.stars_waited + 1 }
+  }
+
+  hole
 }
 
 fn Seating.position(self, player: Player) -> Int {

@@ -11,7 +11,7 @@ test "in each lap, everyone writes once and is the black hole once" {
     var writers = Set<Player>(), holes = Set<Player>()
     for _ in 0..count {
       writer = seating.pick_writer()
-      hole = seating.hole_for(writer)
+      hole = seating.pick_hole(writer)
       expect hole != writer and writers.add(writer) and holes.add(hole)
     }
   }
@@ -30,7 +30,7 @@ test "someone who is away is passed over, and keeps their place" {
   sleeper = seating.everyone()[0]
   seating.set_away(sleeper, true)
   writer = seating.pick_writer()
-  expect writer.name == "p1" and seating.hole_for(writer).name == "p2"
+  expect writer.name == "p1" and seating.pick_hole(writer).name == "p2"
   seating.set_away(sleeper, false)
   expect seating.pick_writer() == sleeper
 }
@@ -39,4 +39,61 @@ test "a name is used once, and the table has a size" {
   var seating = seating_of(max_players)
   expect seating.join("p7") fails :name_taken
   expect seating.join("late") fails :table_full
+}
+
+test "one round that's called off doesn't upset the order of later ones" {
+  count = each(3, 4, 7)
+  var seating = seating_of(count)
+  called_off = each(0..2 * count)
+  for turn in 0..6 * count {
+    writer = seating.pick_writer()
+    if turn != called_off { expect seating.pick_hole(writer) == seating.present()[0] }
+  }
+}
+
+type Name = a | b | c | d | e
+type Step = round | round_called_off | comes_or_goes(Name) | dozes_or_wakes(Name) | rejoins(Name)
+
+fn Seating.named(self, name: Name) -> Player? {
+  @everyone().first_where(player => player.name == name.name)
+}
+
+// Counts another turn that `players` were there for and didn't get, and returns the most of those.
+fn pass_over(edit missed: Map<Player, Int>, players: [Player], chosen: Player) -> Int {
+  for player in players { missed.increment(player) }
+  missed[chosen] = 0
+  missed.values().max() else 0
+}
+
+// The steps are repeated, since it takes a habit to keep someone from a role for good.
+test "whoever comes, goes or sits out, everyone who stays gets both roles" (habits: List<Step>) {
+  var seating = Seating(), not_writer = Map<Player, Int>(), not_hole = Map<Player, Int>()
+  for name in Name.all { _ = seating.join(name.name) }
+  for _ in 0..30 {
+    for step in habits {
+      match step {
+        :round | :round_called_off => {
+          present = seating.present()
+          if present.size < 3 { continue }
+          writer = seating.pick_writer()
+          expect present.has(writer) and pass_over(edit not_writer, present, writer) < 5
+          if step is :round_called_off { continue }
+          others = present.filter(player => player != writer)
+          hole = seating.pick_hole(writer)
+          expect others.has(hole) and pass_over(edit not_hole, others, hole) < 3 * 5
+        }
+        :comes_or_goes(name) => match seating.named(name) {
+          some(player) => seating.leave(player)
+          none => _ = seating.join(name.name)
+        }
+        :dozes_or_wakes(name) => if seating.named(name) is some(player) {
+          seating.set_away(player, not seating.is_away(player))
+        }
+        :rejoins(name) => if seating.named(name) is some(player) {
+          seating.leave(player)
+          _ = seating.join(name.name)
+        }
+      }
+    }
+  }
 }
