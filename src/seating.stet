@@ -9,12 +9,34 @@ const overdue_laps = 2
 type Seat { player: Player, is_away: Bool = false, stars_waited: Int = 0 }
 
 pub type Seating { seats: List<Seat> = [], next_id: Int = 0 }
+  claim @seats.size <= max_players
+  claim every seat in @seats { seat.player.id < @next_id and seat.stars_waited >= 0 }
+  // Mail goes by id and points go by name, so no two players share either.
+  claim every i, one in @seats {
+    every j, other in @seats {
+      i == j or (one.player.id != other.player.id and one.player.name != other.player.name)
+    }
+  }
+  // Only their own turn sends a player back in line, whoever comes, goes or sits out.
+  claim every pub method except [pick_writer] { keeps_places(old self, self) }
+  claim every pub method except [pick_hole] { keeps_waits(old self, self) }
+  claim every pub method except [join] { @next_id == old @next_id }
 
 pub type JoinRefusal = name_taken | table_full
 
 pub fn Seating.new() -> Seating { Seating {} }
 
 pub fn Seating.join(edit self, name: Str) -> Player fails JoinRefusal {
+  claim succeeds == old (@seats.size < max_players and @seats.all(seat => seat.player.name != name))
+  claim if fails { identical(self, old self) }
+
+  // A newcomer goes to the back, with an id that nobody has had.
+  claim if succeeds {
+    result == Player { id: old @next_id, name }
+      and @next_id > old @next_id
+      and @seats == old @seats + [Seat { player: result }]
+  }
+
   if @seats.any(seat => seat.player.name == name) { fail :name_taken }
   if @seats.size >= max_players { fail :table_full }
   player = Player { id: @next_id, name }
@@ -23,7 +45,17 @@ pub fn Seating.join(edit self, name: Str) -> Player fails JoinRefusal {
   player
 }
 
-pub fn Seating.leave(edit self, player: Player) { @seats.retain(seat => seat.player != player) }
+pub fn Seating.leave(edit self, player: Player) {
+  claim @seats == (old @seats).filter(seat => seat.player != player)
+
+  spec before = @seats
+  @seats.retain(seat => seat.player != player)
+  prove if before.find_where(seat => seat.player == player) is some(at) {
+    @seats == before.without(at)
+  } else {
+    @seats == before
+  }
+}
 
 pub fn Seating.has(self, player: Player) -> Bool { @seats.any(seat => seat.player == player) }
 
@@ -37,11 +69,23 @@ pub fn Seating.present(self) -> List<Player> {
 pub fn Seating.is_away(self, player: Player) -> Bool { @seats[@position(player)].is_away }
 
 pub fn Seating.set_away(edit self, player: Player, is_away: Bool) {
+  claim @seats
+    == (old @seats).map(seat => if seat.player == player { Seat { ..seat, is_away } } else { seat })
+
   @seats[@position(player)].is_away = is_away
 }
 
 // Picks whoever is first in line, and sends them to the back.
 pub fn Seating.pick_writer(edit self) -> Player {
+  claim (old @seats).find_where(seat => not seat.is_away) is some(at)
+    and result == (old @seats)[at].player
+    and @seats == (old @seats).without(at) + [(old @seats)[at]]
+
+  // Everyone else who could have written moves up, so their turn comes.
+  claim every player in old @present() {
+    player == result or @place(player) == old @place(player) - 1
+  }
+
   writer = @present().first() else panic("nobody is present")
   seat = @seats.remove(@position(writer))
   @seats.push(seat)
@@ -52,6 +96,21 @@ pub fn Seating.pick_writer(edit self) -> Player {
 // player each time that the one before them doesn't write, so someone who is overdue goes first.
 // One missed turn isn't made up, since that would make another player miss one, and so on forever.
 pub fn Seating.pick_hole(edit self, writer: Player) -> Player {
+  claim result != writer and old @present().has(result)
+  claim @seats == (old @seats).map(seat => Seat {
+    ..seat,
+    stars_waited: if seat.player == result { 0 } else { seat.stars_waited + 1 },
+  })
+
+  // Someone who has waited two laps is only passed over for a player who has waited as long, and
+  // then has fewer of those left to wait for.
+  claim every seat in old @seats {
+    if not seat.is_away and seat.player != writer and seat.stars_waited >= 2 * @seats.size {
+      seat.player == result
+        or @waited_at_least(seat.stars_waited + 1) < old @waited_at_least(seat.stars_waited)
+    }
+  }
+
   candidates = @seats.filter(seat => not seat.is_away and seat.player != writer)
   longest = candidates.max_by(seat => seat.stars_waited) else panic("the writer is alone")
   is_overdue = longest.stars_waited >= overdue_laps * @seats.size
@@ -65,4 +124,32 @@ pub fn Seating.pick_hole(edit self, writer: Player) -> Player {
 
 fn Seating.position(self, player: Player) -> Int {
   @seats.find_where(seat => seat.player == player) else panic("the player isn't seated")
+}
+
+// How many are ahead of a player in the line to write.
+spec fn Seating.place(self, player: Player) -> Int {
+  @seats.find_where(seat => seat.player == player) else @seats.size
+}
+
+spec fn Seating.waited_at_least(self, stars: Int) -> Int {
+  @seats.count(seat => seat.stars_waited >= stars)
+}
+
+spec fn keeps_places(before: Seating, after: Seating) -> Bool {
+  every seat in before.seats {
+    if after.has(seat.player) { after.place(seat.player) <= before.place(seat.player) }
+  }
+}
+
+// Nobody's wait for the black hole is forgotten, and nobody new gets ahead of them.
+spec fn keeps_waits(before: Seating, after: Seating) -> Bool {
+  is_kept = every was in before.seats {
+    every now in after.seats {
+      now.player != was.player or now.stars_waited == was.stars_waited
+    }
+  }
+
+  is_kept and every stars: Size {
+    stars == 0 or after.waited_at_least(stars) <= before.waited_at_least(stars)
+  }
 }
