@@ -32,12 +32,71 @@ pub type Game {
   phase: Phase = :gathering,
   mail: List<Mail> = [],
 }
+  claim every pub method { @is_settled() }
+  // Nothing that a player does, or fails to do, puts off the next deal.
+  claim every pub method except [beat] {
+    old @phase is :gathering or @beats_to_deal() <= old @beats_to_deal()
+  }
 
-pub fn Game.new(pace: Duration, seed: Int) -> Game { Game { pace, rng: random.new(seed) } }
+// What's true between any two events: the table doesn't wait in a phase that's finished or can't
+// go on, and waits for more players only if it has too few.
+pub spec fn Game.is_settled(self) -> Bool {
+  has_enough = @seating.present().size >= 3
+  @is_sound() and match @phase {
+    :gathering => not has_enough
+    :resting(_) => has_enough
+    :writing(draft) => has_enough and @seating.has(draft.writer)
+    :falling(round) => not round.is_over()
+  }
+}
 
-pub fn Game.take_mail(edit self) -> List<Mail> { replace(edit @mail, []) }
+// What's true even before the table has settled. A round waits for nobody who has left.
+spec fn Game.is_sound(self) -> Bool {
+  @beats_to_deal() <= 80 and match @phase {
+    :gathering => true
+    :resting(beats) => beats >= 1
+    :writing(draft) => @scores is not none and draft.beats_left >= 1
+    :falling(round) => @scores is not none
+      and every watcher, watch in round.watchers { @seating.has(watcher) or not watch.is_waiting() }
+  }
+}
+
+// Whether a player's move has left the countdown, the line and the scores alone.
+spec fn Game.is_in_step_with(self, before: Game) -> Bool {
+  @is_sound()
+    and @beats_to_deal() <= before.beats_to_deal()
+    and (@phase is :gathering) == (before.phase is :gathering)
+    and @seating == before.seating
+    and identical(@scores, before.scores)
+}
+
+// The most beats that can pass until a word is dealt, or the table finds that it's short of
+// players.
+spec fn Game.beats_to_deal(self) -> Int {
+  from_lighting = star.max_letters + round.last_call_beats + rest_beats
+  match @phase {
+    :gathering => 0
+    :resting(beats) => beats
+    :writing(draft) => from_lighting + if draft.star is none { draft.beats_left } else { 1 }
+    :falling(round) => round.beats_left() + rest_beats
+  }
+}
+
+pub fn Game.new(pace: Duration, seed: Int) -> Game {
+  claim result.is_settled()
+
+  Game { pace, rng: random.new(seed) }
+}
+
+pub fn Game.take_mail(edit self) -> List<Mail> {
+  proved require @is_settled()
+
+  replace(edit @mail, [])
+}
 
 pub fn Game.join(edit self, name: Str) -> Player fails JoinRefusal {
+  proved require @is_settled()
+
   player = @seating.join(name)
   @tell_others(player, "{name} sits down.")
   @tell(player, "Welcome, {name}.\n\n{wording.help}\n")
@@ -47,6 +106,8 @@ pub fn Game.join(edit self, name: Str) -> Player fails JoinRefusal {
 }
 
 pub fn Game.leave(edit self, player: Player) {
+  proved require @is_settled()
+
   @seating.leave(player)
   if edit @phase is :falling(round) { round.leave(player) }
   @tell_everyone("{player.name} has left.")
@@ -55,6 +116,8 @@ pub fn Game.leave(edit self, player: Player) {
 }
 
 pub fn Game.obey(edit self, player: Player, command: Command) {
+  proved require @is_settled()
+
   if @seating.is_away(player) {
     @seating.set_away(player, false)
     @tell_everyone("{player.name} is back.")
@@ -75,6 +138,13 @@ pub fn Game.obey(edit self, player: Player, command: Command) {
 }
 
 pub fn Game.beat(edit self) {
+  proved require @is_settled()
+  claim match old @phase {
+    :gathering => true
+    :resting(1) => @phase is :writing(_)
+    else => @beats_to_deal() < old @beats_to_deal()
+  }
+
   match @phase {
     :gathering => {}
     :resting(beats) => if beats > 1 { @phase = :resting(beats - 1) } else { @deal() }
@@ -87,6 +157,11 @@ pub fn Game.beat(edit self) {
 
 // Ends a phase that's finished, or that has lost the players it needs.
 fn Game.settle(edit self) {
+  proved require @is_sound()
+  claim @is_settled() and @seating == old @seating
+  claim if (old self).is_settled() { identical(self, old self) }
+  claim old @phase is :gathering or @beats_to_deal() <= old @beats_to_deal()
+
   has_enough = @seating.present().size >= min_players
   match @phase {
     :gathering => if has_enough { @rest() }
@@ -106,6 +181,9 @@ fn Game.rest(edit self) {
 }
 
 fn Game.deal(edit self) {
+  proved require @is_settled() and @phase is :resting(_)
+  claim @is_settled() and @phase is :writing(_)
+
   writer = @seating.pick_writer()
   word = @deck.draw(edit @rng)
   @phase = :writing(Draft { writer, word })
@@ -116,6 +194,10 @@ fn Game.deal(edit self) {
 }
 
 fn Game.wait_on(edit self, draft: Draft) {
+  proved require @is_settled() and @phase == :writing(draft) and draft.star is none
+  claim @is_sound() and @beats_to_deal() < old @beats_to_deal()
+  claim @phase is not :gathering or @is_settled()
+
   beats_left = draft.beats_left - 1
   if beats_left == 0 {
     @seating.set_away(draft.writer, true)
@@ -132,6 +214,8 @@ fn Game.wait_on(edit self, draft: Draft) {
 }
 
 fn Game.write_clue(edit self, player: Player, text: Str) {
+  claim if (old self).is_sound() { @is_in_step_with(old self) }
+
   :writing(draft) = @phase else return @tell(player, wording.not_writing)
   if draft.writer != player { return @tell(player, wording.not_writing) }
   if draft.star is not none { return @tell(player, "Your clue is already wound.") }
@@ -143,6 +227,9 @@ fn Game.write_clue(edit self, player: Player, text: Str) {
 
 // The other roles are only given now, so someone who came or went during the writing is no trouble.
 fn Game.light(edit self, draft: Draft, star: Star) {
+  proved require @is_settled() and @phase == :writing(draft) and draft.star == star
+  claim @is_sound() and @phase is :falling(_) and @beats_to_deal() < old @beats_to_deal()
+
   hole = @seating.pick_hole(draft.writer)
   round = Round(draft.writer, hole, @seating.present(), draft.word, star)
   @phase = :falling(round)
@@ -153,6 +240,9 @@ fn Game.light(edit self, draft: Draft, star: Star) {
 }
 
 fn Game.let_fall(edit self) {
+  proved require @is_settled() and @phase is :falling(_)
+  claim @is_sound() and @phase is :falling(_) and @beats_to_deal() < old @beats_to_deal()
+
   :falling(round) = edit @phase else panic("no star is lit")
 
   // allow(slow-guard): it counts one clue's letters and one table's watchers, once a beat.
@@ -164,6 +254,8 @@ fn Game.let_fall(edit self) {
 }
 
 fn Game.look(edit self, player: Player) fails Refusal {
+  claim if (old self).is_sound() { @is_in_step_with(old self) }
+
   :falling(round) = edit @phase else fail :round_is_over
   remains = round.look(player)
   stake = round.watcher_stake()
@@ -172,6 +264,8 @@ fn Game.look(edit self, player: Player) fails Refusal {
 }
 
 fn Game.guess(edit self, player: Player, text: Str) fails Refusal {
+  claim if (old self).is_sound() { @is_in_step_with(old self) }
+
   :falling(round) = edit @phase else fail :round_is_over
   guess = words.parse_guess(text) else return @tell(player, "Type GUESS and then one word.")
   if player == round.hole {
@@ -187,6 +281,8 @@ fn Game.guess(edit self, player: Player, text: Str) fails Refusal {
 }
 
 fn Game.lean(edit self, player: Player) fails Refusal {
+  claim if (old self).is_sound() { @is_in_step_with(old self) }
+
   :falling(round) = edit @phase else fail :round_is_over
   if round.lean(player) {
     @tell_everyone("The black hole has leaned closer.")

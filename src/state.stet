@@ -13,11 +13,15 @@ const mail_arrived = tasks.Notify.new()
 pub data Outbox { text: Text = "", has_overflowed: Bool = false }
 
 pub shared port Shared = SharedState<State>
+
 pub type State { game: Game, outboxes: Table<Int, Outbox> = Table() }
+  claim @game.is_settled()
 
 fn State.visit_tables(edit self, edit visitor: Visitor) { @outboxes.visit(edit visitor) }
 
 pub fn new(take game: Game) -> SharedState<State> {
+  proved require game.is_settled()
+
   shared_state.new(State { game }, State.visit_tables)
 }
 
