@@ -108,6 +108,10 @@ pub fn Game.join(edit self, name: Str) -> Player fails JoinRefusal {
 pub fn Game.leave(edit self, player: Player) {
   proved require @is_settled()
 
+  // A panic here would keep the seat taken for good.
+  claim never panics except [Scores.add_round, Scores.standings]
+  claim terminates
+
   @seating.leave(player)
   if edit @phase is :falling(round) { round.leave(player) }
   @tell_everyone("{player.name} has left.")
@@ -139,6 +143,10 @@ pub fn Game.obey(edit self, player: Player, command: Command) {
 
 pub fn Game.beat(edit self) {
   proved require @is_settled()
+
+  // A panic here would end the server. All that's let off is a count that passes 2^63.
+  claim never panics except [Scores.add_round, Scores.standings, Seating.pick_hole]
+  claim terminates
   claim match old @phase {
     :gathering => true
     :resting(1) => @phase is :writing(_)
@@ -183,6 +191,8 @@ fn Game.rest(edit self) {
 fn Game.deal(edit self) {
   proved require @is_settled() and @phase is :resting(_)
   claim @is_settled() and @phase is :writing(_)
+  claim @phase is :writing(draft) and draft.writer == old @seating.present()[0]
+  claim Seating.pick_writer.calls.size == 1
 
   writer = @seating.pick_writer()
   word = @deck.draw(edit @rng)
@@ -197,6 +207,7 @@ fn Game.wait_on(edit self, draft: Draft) {
   proved require @is_settled() and @phase == :writing(draft) and draft.star is none
   claim @is_sound() and @beats_to_deal() < old @beats_to_deal()
   claim @phase is not :gathering or @is_settled()
+  claim never panics
 
   beats_left = draft.beats_left - 1
   if beats_left == 0 {
@@ -229,6 +240,13 @@ fn Game.write_clue(edit self, player: Player, text: Str) {
 fn Game.light(edit self, draft: Draft, star: Star) {
   proved require @is_settled() and @phase == :writing(draft) and draft.star == star
   claim @is_sound() and @phase is :falling(_) and @beats_to_deal() < old @beats_to_deal()
+
+  // Everyone who is present gets a role, and the line's choice of black hole is the one that's
+  // used.
+  claim @phase is :falling(round)
+    and round.writer == draft.writer
+    and Seating.pick_hole returned round.hole
+    and every player in @seating.present() { round.has_role(player) }
 
   hole = @seating.pick_hole(draft.writer)
   round = Round(draft.writer, hole, @seating.present(), draft.word, star)

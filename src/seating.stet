@@ -96,6 +96,7 @@ pub fn Seating.pick_writer(edit self) -> Player {
 // player each time that the one before them doesn't write, so someone who is overdue goes first.
 // One missed turn isn't made up, since that would make another player miss one, and so on forever.
 pub fn Seating.pick_hole(edit self, writer: Player) -> Player {
+  proved require @present().any(player => player != writer)
   claim result != writer and old @present().has(result)
   claim @seats == (old @seats).map(seat => Seat {
     ..seat,

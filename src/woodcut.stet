@@ -11,7 +11,7 @@ const blocks: List<Char> = " ▘▝▀▖▌▞▛▗▚▐▜▄▙▟█".char
 const solid = 15
 
 // A disk whose area is the share of the letters that are left, with a thread to the hole.
-pub fn draw(left: Int, letters: Int) -> Text {
+pub fn draw(left: Size, letters: Int) -> Text {
   require 0 <= left <= letters and letters > 0
 
   radius = full_radius * (F64(left) / F64(letters)).sqrt()
@@ -47,7 +47,7 @@ fn mark_at(x: F64, y: F64, radius: F64, left: Int) -> Char {
   if not is_groove { blocks[inked] } else if x * y >= 0.0 { '▚' } else { '▞' }
 }
 
-fn with_thread(disk: Str, left: Int) -> Text {
+fn with_thread(disk: Str, left: Size) -> Text {
   if left == 0 { return " ".repeat(hole_column) }
   var line = Text(disk)
   for column in disk.char_count()..hole_column { line.push(thread[(column + left) % thread.size]) }
