@@ -37,6 +37,10 @@ pub type Game {
   claim every pub method except [beat] {
     old @phase is :gathering or @beats_to_deal() <= old @beats_to_deal()
   }
+  // Points change only as a round ends. `settle` says by how much.
+  claim every pub method {
+    (old @phase is :falling(_) and @phase is not :falling(_)) or @keeps_scores_of(old self)
+  }
 
 // What's true between any two events: the table doesn't wait in a phase that's finished or can't
 // go on, and waits for more players only if it has too few.
@@ -68,6 +72,22 @@ spec fn Game.is_in_step_with(self, before: Game) -> Bool {
     and (@phase is :gathering) == (before.phase is :gathering)
     and @seating == before.seating
     and identical(@scores, before.scores)
+}
+
+// A game starts with no points, and they last until it ends or the table empties.
+spec fn Game.keeps_scores_of(self, before: Game) -> Bool {
+  identical(@scores, before.scores) or match @scores {
+    none => @seating.everyone().is_empty()
+    some(scores) => before.scores is none and scores.is_new()
+  }
+}
+
+// Whether a round's payouts have been added to the scores, or else it was the game's last.
+spec fn Game.has_paid(self, before: Game, round: Round) -> Bool {
+  round.is_over() and before.scores is some(earlier) and match @scores {
+    some(scores) => scores.adds(earlier, round.payouts()) and scores.played < scores.rounds
+    none => earlier.played + 1 >= earlier.rounds
+  }
 }
 
 // The most beats that can pass until a word is dealt, or the table finds that it's short of
@@ -168,6 +188,12 @@ fn Game.settle(edit self) {
   proved require @is_sound()
   claim @is_settled() and @seating == old @seating
   claim if (old self).is_settled() { identical(self, old self) }
+  claim if old @phase is :falling(round) and round.is_over() {
+    @has_paid(old self, round) and @phase is :gathering | :resting(_)
+  } else {
+    identical(@scores, old @scores)
+  }
+
   claim old @phase is :gathering or @beats_to_deal() <= old @beats_to_deal()
 
   has_enough = @seating.present().size >= min_players
@@ -190,7 +216,7 @@ fn Game.rest(edit self) {
 
 fn Game.deal(edit self) {
   proved require @is_settled() and @phase is :resting(_)
-  claim @is_settled() and @phase is :writing(_)
+  claim @is_settled() and @keeps_scores_of(old self)
   claim @phase is :writing(draft) and draft.writer == old @seating.present()[0]
   claim Seating.pick_writer.calls.size == 1
 
@@ -206,7 +232,8 @@ fn Game.deal(edit self) {
 fn Game.wait_on(edit self, draft: Draft) {
   proved require @is_settled() and @phase == :writing(draft) and draft.star is none
   claim @is_sound() and @beats_to_deal() < old @beats_to_deal()
-  claim @phase is not :gathering or @is_settled()
+  claim @phase is not :falling(_) and (@phase is not :gathering or @is_settled())
+  claim identical(@scores, old @scores)
   claim never panics
 
   beats_left = draft.beats_left - 1
@@ -239,7 +266,8 @@ fn Game.write_clue(edit self, player: Player, text: Str) {
 // The other roles are only given now, so someone who came or went during the writing is no trouble.
 fn Game.light(edit self, draft: Draft, star: Star) {
   proved require @is_settled() and @phase == :writing(draft) and draft.star == star
-  claim @is_sound() and @phase is :falling(_) and @beats_to_deal() < old @beats_to_deal()
+  claim @is_settled() and @beats_to_deal() < old @beats_to_deal()
+  claim identical(@scores, old @scores)
 
   // Everyone who is present gets a role, and the line's choice of black hole is the one that's
   // used.
@@ -250,6 +278,9 @@ fn Game.light(edit self, draft: Draft, star: Star) {
 
   hole = @seating.pick_hole(draft.writer)
   round = Round(draft.writer, hole, @seating.present(), draft.word, star)
+  proof seating.has_a_third(@seating, draft.writer, hole)
+  prove not round.is_over()
+  prove every watcher, _ in round.watchers { @seating.has(watcher) }
   @phase = :falling(round)
   for player in @seating.everyone() {
     @tell(player, "\n{@situation(player)}")

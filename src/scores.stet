@@ -12,7 +12,7 @@ pub type Scores {
 
 // A game is long enough for everyone to write once, or twice at a small table.
 pub fn Scores.new(players: Size) -> Scores {
-  claim result.played == 0 and result.points.is_empty()
+  claim result.is_new()
   claim result.rounds == if players < 5 { 2 * players } else { players }
 
   Scores { rounds: if players >= min_players_for_one_lap { players } else { 2 * players } }
@@ -20,7 +20,9 @@ pub fn Scores.new(players: Size) -> Scores {
 
 pub fn Scores.is_final(self) -> Bool { @played >= @rounds }
 
-pub spec fn Scores.total(self, name: Text) -> Int { @points.get(name) else 0 }
+pub spec fn Scores.is_new(self) -> Bool { @played == 0 and @points.is_empty() }
+
+spec fn Scores.total(self, name: Text) -> Int { @points.get(name) else 0 }
 
 // Whether these are the earlier scores with one more round, in which each name won its payouts.
 pub spec fn Scores.adds(self, before: Scores, payouts: [(Player, Int)]) -> Bool {

@@ -97,7 +97,7 @@ pub fn Seating.pick_writer(edit self) -> Player {
 // One missed turn isn't made up, since that would make another player miss one, and so on forever.
 pub fn Seating.pick_hole(edit self, writer: Player) -> Player {
   proved require @present().any(player => player != writer)
-  claim result != writer and old @present().has(result)
+  claim result != writer and old @present().has(result) and @present() == old @present()
   claim @seats == (old @seats).map(seat => Seat {
     ..seat,
     stars_waited: if seat.player == result { 0 } else { seat.stars_waited + 1 },
@@ -153,4 +153,13 @@ spec fn keeps_waits(before: Seating, after: Seating) -> Bool {
   is_kept and every stars: Size {
     stars == 0 or after.waited_at_least(stars) <= before.waited_at_least(stars)
   }
+}
+
+// So a round always starts with a watcher.
+pub proof fn has_a_third(seating: Seating, writer: Player, hole: Player) {
+  require seating.present().size >= 3
+  claim any player in seating.present() { player != writer and player != hole }
+
+  present = seating.present()
+  prove present[0] != present[1] and present[0] != present[2] and present[1] != present[2]
 }
