@@ -211,7 +211,7 @@ fn Game.settle(edit self) {
 // Counts down to the next round, or waits for more players, and tells the table which.
 fn Game.rest(edit self) {
   @phase = if @seating.present().size >= min_players { :resting(rest_beats) } else { :gathering }
-  for player in @seating.everyone() { @tell(player, @situation(player)) }
+  @mail.append(to_each(@seating.everyone(), player => @situation(player)))
 }
 
 fn Game.deal(edit self) {
@@ -226,7 +226,7 @@ fn Game.deal(edit self) {
   scores = @scores else Scores(@seating.present().size)
   @tell_everyone("\n=== Round {scores.played + 1} of {scores.rounds} ===")
   @scores = scores
-  for player in @seating.everyone() { @tell(player, @situation(player)) }
+  @mail.append(to_each(@seating.everyone(), player => @situation(player)))
 }
 
 fn Game.wait_on(edit self, draft: Draft) {
@@ -282,10 +282,8 @@ fn Game.light(edit self, draft: Draft, star: Star) {
   prove not round.is_over()
   prove every watcher, _ in round.watchers { @seating.has(watcher) }
   @phase = :falling(round)
-  for player in @seating.everyone() {
-    @tell(player, "\n{@situation(player)}")
-    @tell(player, wording.screen(round, player, @pace))
-  }
+  @mail.append(to_each(@seating.everyone(), player => "\n{@situation(player)}"))
+  @mail.append(to_each(@seating.everyone(), player => wording.screen(round, player, @pace)))
 }
 
 fn Game.let_fall(edit self) {
@@ -297,9 +295,7 @@ fn Game.let_fall(edit self) {
   // allow(slow-guard): it counts one clue's letters and one table's watchers, once a beat.
   round.beat(@rng.below(1 << 40))
   if round.is_over() { return }
-  for player in @seating.everyone() {
-    @mail.push(Mail { to: player, text: wording.screen(round, player, @pace) })
-  }
+  @mail.append(to_each(@seating.everyone(), player => wording.screen(round, player, @pace)))
 }
 
 fn Game.look(edit self, player: Player) fails Refusal {
@@ -341,7 +337,7 @@ fn Game.lean(edit self, player: Player) fails Refusal {
 }
 
 fn Game.finish(edit self, round: Round) {
-  for player in @seating.everyone() { @tell(player, wording.ending(round, player)) }
+  @mail.append(to_each(@seating.everyone(), player => wording.ending(round, player)))
   edit scores = @scores else panic("a round was dealt without a score")
   scores.add_round(round.payouts())
   if scores.is_final() {
@@ -378,15 +374,41 @@ fn Game.situation(self, player: Player) -> Text {
 }
 
 fn Game.tell(edit self, player: Player, text: Str) {
+  claim @sends(old self, reader => if reader == player { [text] } else { [] })
+
   if @seating.has(player) { @mail.push(Mail { to: player, text }) }
 }
 
 fn Game.tell_everyone(edit self, text: Str) {
-  for player in @seating.everyone() { @mail.push(Mail { to: player, text }) }
+  claim @sends(old self, _ => [text])
+
+  @mail.append(to_each(@seating.everyone(), _ => text))
 }
 
 fn Game.tell_others(edit self, except: Player, text: Str) {
-  for player in @seating.everyone() {
-    if player != except { @mail.push(Mail { to: player, text }) }
+  claim @sends(old self, reader => if reader != except { [text] } else { [] })
+
+  @mail.append(to_each(@seating.everyone().filter(player => player != except), _ => text))
+}
+
+// A letter for each player at the table.
+fn to_each(players: [Player], text_for: fn(Player) -> Text) -> List<Mail> {
+  proved require every player in players { players.count_of(player) == 1 }
+  claim every reader: Player {
+    sent_to(reader, result) == if players.has(reader) { [text_for(reader)] } else { [] }
+  }
+
+  players.map(player => Mail { to: player, text: text_for(player) })
+}
+
+spec fn sent_to(reader: Player, mail: [Mail]) -> [Text] {
+  mail.filter(item => item.to == reader).map(item => item.text)
+}
+
+// Whether each seated player has been sent just these texts, and nothing else has changed.
+spec fn Game.sends(self, before: Game, texts_for: fn(Player) -> [Text]) -> Bool {
+  identical(self, Game { ..before, mail: @mail }) and every reader: Player {
+    sent_to(reader, @mail)
+      == sent_to(reader, before.mail) + if @seating.has(reader) { texts_for(reader) } else { [] }
   }
 }

@@ -59,7 +59,12 @@ pub fn Seating.leave(edit self, player: Player) {
 
 pub fn Seating.has(self, player: Player) -> Bool { @seats.any(seat => seat.player == player) }
 
-pub fn Seating.everyone(self) -> List<Player> { @seats.map(seat => seat.player) }
+pub fn Seating.everyone(self) -> List<Player> {
+  claim every player in result { result.count_of(player) == 1 }
+  claim every player: Player { result.has(player) == @has(player) }
+
+  @seats.map(seat => seat.player)
+}
 
 // Those who can be given a role.
 pub fn Seating.present(self) -> List<Player> {
