@@ -1,12 +1,14 @@
 // The table: it deals rounds, runs them, and decides what each player is told. It has no clock and
 // no sockets. Time comes in as calls of `beat`, and what it has to say is left in its mail.
+part secrecy, proofs/secrecy
+
 import random
 import ./command { Command }
 import ./player { Player }
-import ./round { Refusal, Round }
+import ./round { Refusal, Round, alike_rounds_end_alike }
 import ./scores { Scores }
 import ./seating { JoinRefusal, Seating }
-import ./star { Star, spell }
+import ./star { Mark, Star, spell }
 import ./wording
 import ./words { Deck }
 
@@ -69,9 +71,19 @@ spec fn Game.is_sound(self) -> Bool {
 spec fn Game.is_in_step_with(self, before: Game) -> Bool {
   @is_sound()
     and @beats_to_deal() <= before.beats_to_deal()
-    and (@phase is :gathering) == (before.phase is :gathering)
+    and @is_in_phase_of(before)
     and @seating == before.seating
     and identical(@scores, before.scores)
+}
+
+spec fn Game.is_in_phase_of(self, before: Game) -> Bool {
+  match (@phase, before.phase) {
+    (:gathering, :gathering) | (:resting(_), :resting(_)) | (:writing(_), :writing(_)) => true
+    (:falling(round), :falling(earlier)) => every player: Player {
+      round.has_role(player) == earlier.has_role(player)
+    }
+    else => false
+  }
 }
 
 // A game starts with no points, and they last until it ends or the table empties.
@@ -116,10 +128,17 @@ pub fn Game.take_mail(edit self) -> List<Mail> {
 
 pub fn Game.join(edit self, name: Str) -> Player fails JoinRefusal {
   proved require @is_settled()
+  claim if fails { identical(self, old self) }
+  claim if succeeds {
+    @has_sent(old self, reader => if reader == result {
+      [wording.welcome(name), @who_is_here(), @situation(reader)]
+    } else {
+      ["{name} sits down."] + if old @phase is :gathering { [@situation(reader)] } else { [] }
+    })
+  }
 
   player = @seating.join(name)
-  @tell_others(player, "{name} sits down.")
-  @tell(player, "Welcome, {name}.\n\n{wording.help}\n")
+  @tell_apart(player, wording.welcome(name), "{name} sits down.")
   @tell(player, @who_is_here())
   if @phase is :gathering { @rest() } else { @tell(player, @situation(player)) }
   player
@@ -132,9 +151,7 @@ pub fn Game.leave(edit self, player: Player) {
   claim never panics except [Scores.add_round, Scores.standings]
   claim terminates
 
-  @seating.leave(player)
-  if edit @phase is :falling(round) { round.leave(player) }
-  @tell_everyone("{player.name} has left.")
+  @unseat(player)
   @settle()
   if @seating.everyone().is_empty() { @scores = none }  // The next party starts afresh.
 }
@@ -142,22 +159,8 @@ pub fn Game.leave(edit self, player: Player) {
 pub fn Game.obey(edit self, player: Player, command: Command) {
   proved require @is_settled()
 
-  if @seating.is_away(player) {
-    @seating.set_away(player, false)
-    @tell_everyone("{player.name} is back.")
-  }
-
-  match command {
-    :clue(text) => @write_clue(player, text)
-    :look => @look(player) catch refusal { @tell(player, wording.refusal(refusal)) }
-    :guess(text) => @guess(player, text) catch refusal { @tell(player, wording.refusal(refusal)) }
-    :lean => @lean(player) catch refusal { @tell(player, wording.refusal(refusal)) }
-    :who => @tell(player, "{@who_is_here()}\n{@situation(player)}")
-    :help => @tell(player, wording.help)
-    :unknown => @tell(player, "That isn't a command. HELP lists them.")
-    :blank | :quit => {}  // The connection ends itself after QUIT, and then calls `leave`.
-  }
-
+  @wake(player)
+  @carry_out(player, command)
   @settle()
 }
 
@@ -173,14 +176,52 @@ pub fn Game.beat(edit self) {
     else => @beats_to_deal() < old @beats_to_deal()
   }
 
+  @advance()
+  @settle()
+}
+
+fn Game.unseat(edit self, player: Player) {
+  claim if (old self).is_sound() { @is_sound() }
+
+  @seating.leave(player)
+  if edit @phase is :falling(round) { round.leave(player) }
+  @tell_everyone("{player.name} has left.")
+}
+
+fn Game.wake(edit self, player: Player) {
+  claim if (old self).is_sound() { @is_sound() }
+
+  if @seating.is_away(player) {
+    @seating.set_away(player, false)
+    @tell_everyone("{player.name} is back.")
+  }
+}
+
+fn Game.carry_out(edit self, player: Player, command: Command) {
+  claim if (old self).is_sound() { @is_in_step_with(old self) }
+
+  match command {
+    :clue(text) => @write_clue(player, text)
+    :look => @look(player) catch refusal { @tell(player, wording.refusal(refusal)) }
+    :guess(text) => @guess(player, text) catch refusal { @tell(player, wording.refusal(refusal)) }
+    :lean => @lean(player) catch refusal { @tell(player, wording.refusal(refusal)) }
+    :who => @tell(player, "{@who_is_here()}\n{@situation(player)}")
+    :help => @tell(player, wording.help)
+    :unknown => @tell(player, "That isn't a command. HELP lists them.")
+    :blank | :quit => {}  // The connection ends itself after QUIT, and then calls `leave`.
+  }
+}
+
+fn Game.advance(edit self) {
+  proved require @is_settled()
+  claim @is_sound()
+
   match @phase {
     :gathering => {}
     :resting(beats) => if beats > 1 { @phase = :resting(beats - 1) } else { @deal() }
     :writing(draft) => if draft.star is some(star) { @light(draft, star) } else { @wait_on(draft) }
     :falling(_) => @let_fall()
   }
-
-  @settle()
 }
 
 // Ends a phase that's finished, or that has lost the players it needs.
@@ -210,6 +251,11 @@ fn Game.settle(edit self) {
 
 // Counts down to the next round, or waits for more players, and tells the table which.
 fn Game.rest(edit self) {
+  claim every reader: Player {
+    sent_to(reader, @mail)
+      == sent_to(reader, old @mail) + if @seating.has(reader) { [@situation(reader)] } else { [] }
+  }
+
   @phase = if @seating.present().size >= min_players { :resting(rest_beats) } else { :gathering }
   @mail.append(to_each(@seating.everyone(), player => @situation(player)))
 }
@@ -219,12 +265,14 @@ fn Game.deal(edit self) {
   claim @is_settled() and @keeps_scores_of(old self)
   claim @phase is :writing(draft) and draft.writer == old @seating.present()[0]
   claim Seating.pick_writer.calls.size == 1
+  claim @scores is some(scores)
+    and @has_sent(old self, reader => [wording.heading(scores), @situation(reader)])
 
   writer = @seating.pick_writer()
   word = @deck.draw(edit @rng)
   @phase = :writing(Draft { writer, word })
   scores = @scores else Scores(@seating.present().size)
-  @tell_everyone("\n=== Round {scores.played + 1} of {scores.rounds} ===")
+  @tell_everyone(wording.heading(scores))
   @scores = scores
   @mail.append(to_each(@seating.everyone(), player => @situation(player)))
 }
@@ -239,8 +287,11 @@ fn Game.wait_on(edit self, draft: Draft) {
   beats_left = draft.beats_left - 1
   if beats_left == 0 {
     @seating.set_away(draft.writer, true)
-    @tell_others(draft.writer, "{draft.writer.name} wrote nothing, and sits out for now.")
-    @tell(draft.writer, "Time is up. You'll sit out until you press Enter.")
+    @tell_apart(
+      draft.writer,
+      "Time is up. You'll sit out until you press Enter.",
+      "{draft.writer.name} wrote nothing, and sits out for now.",
+    )
     return @rest()
   }
 
@@ -268,6 +319,11 @@ fn Game.light(edit self, draft: Draft, star: Star) {
   proved require @is_settled() and @phase == :writing(draft) and draft.star == star
   claim @is_settled() and @beats_to_deal() < old @beats_to_deal()
   claim identical(@scores, old @scores)
+  claim @phase is :falling(round) and @can_show(round) and @has_sent(old self, reader => [
+    "\n{@situation(reader)}",
+    wording.screen(round, reader, @pace),
+  ])
+  claim every reader in @seating.everyone() { @situation(reader) returns _ }
 
   // Everyone who is present gets a role, and the line's choice of black hole is the one that's
   // used.
@@ -289,6 +345,12 @@ fn Game.light(edit self, draft: Draft, star: Star) {
 fn Game.let_fall(edit self) {
   proved require @is_settled() and @phase is :falling(_)
   claim @is_sound() and @phase is :falling(_) and @beats_to_deal() < old @beats_to_deal()
+  claim @phase is :falling(round)
+    and if round.is_over() {
+      @mail == old @mail
+    } else {
+      @can_show(round) and @has_sent(old self, reader => [wording.screen(round, reader, @pace)])
+    }
 
   :falling(round) = edit @phase else panic("no star is lit")
 
@@ -304,12 +366,25 @@ fn Game.look(edit self, player: Player) fails Refusal {
   :falling(round) = edit @phase else fail :round_is_over
   remains = round.look(player)
   stake = round.watcher_stake()
-  @tell(player, "\n  {spell(remains)}\n\nYou have one GUESS, for {stake} points.")
-  @tell_others(player, "{player.name} looks, for {stake} points.")
+  reply = "\n  {spell(remains)}\n\nYou have one GUESS, for {stake} points."
+  @tell_apart(player, reply, "{player.name} looks, for {stake} points.")
 }
 
 fn Game.guess(edit self, player: Player, text: Str) fails Refusal {
   claim if (old self).is_sound() { @is_in_step_with(old self) }
+  claim if fails { identical(self, old self) }
+
+  // Only a watcher who guesses learns whether they were right.
+  claim if (old self).verdict(player, text) is some(is_right)
+      and @phase is :falling(round)
+      and player != round.hole
+      and succeeds {
+    round.watchers.get(player) is some(:answered(answer))
+      and answer.is_right == is_right
+      and @has_sent(old self, reader => {
+        if reader == player { [wording.verdict(answer)] } else { ["{player.name} has answered."] }
+      })
+  }
 
   :falling(round) = edit @phase else fail :round_is_over
   guess = words.parse_guess(text) else return @tell(player, "Type GUESS and then one word.")
@@ -320,8 +395,8 @@ fn Game.guess(edit self, player: Player, text: Str) fails Refusal {
       @lean(player)
     }
   } else {
-    @tell(player, wording.verdict(round.guess(player, guess)))
-    @tell_others(player, "{player.name} has answered.")
+    answer = round.guess(player, guess)
+    @tell_apart(player, wording.verdict(answer), "{player.name} has answered.")
   }
 }
 
@@ -337,9 +412,24 @@ fn Game.lean(edit self, player: Player) fails Refusal {
 }
 
 fn Game.finish(edit self, round: Round) {
+  proved require round.is_over() and @scores is not none
+  claim never panics except [Scores.add_round, Scores.standings]
+
+  payouts = round.payouts()
+  @tell_ending(round)
+  @score(payouts)
+}
+
+fn Game.tell_ending(edit self, round: Round) {
+  claim @sends(old self, reader => [wording.ending(round, reader)])
+  claim every reader in @seating.everyone() { wording.ending(round, reader) returns _ }
+
   @mail.append(to_each(@seating.everyone(), player => wording.ending(round, player)))
+}
+
+fn Game.score(edit self, payouts: [(Player, Int)]) {
   edit scores = @scores else panic("a round was dealt without a score")
-  scores.add_round(round.payouts())
+  scores.add_round(payouts)
   if scores.is_final() {
     @tell_everyone(wording.game_over(scores))
     @scores = none
@@ -385,13 +475,18 @@ fn Game.tell_everyone(edit self, text: Str) {
   @mail.append(to_each(@seating.everyone(), _ => text))
 }
 
-fn Game.tell_others(edit self, except: Player, text: Str) {
-  claim @sends(old self, reader => if reader != except { [text] } else { [] })
+// Tells a player one thing, and the rest of the table another.
+fn Game.tell_apart(edit self, player: Player, own_text: Str, others_text: Str) {
+  claim @sends(old self, reader => if reader == player { [own_text] } else { [others_text] })
 
-  @mail.append(to_each(@seating.everyone().filter(player => player != except), _ => text))
+  @mail.append(to_each(@seating.everyone(), reader => if reader == player {
+    own_text
+  } else {
+    others_text
+  }))
 }
 
-// A letter for each player at the table.
+// A letter for each of the players.
 fn to_each(players: [Player], text_for: fn(Player) -> Text) -> List<Mail> {
   proved require every player in players { players.count_of(player) == 1 }
   claim every reader: Player {
@@ -402,13 +497,23 @@ fn to_each(players: [Player], text_for: fn(Player) -> Text) -> List<Mail> {
 }
 
 spec fn sent_to(reader: Player, mail: [Mail]) -> [Text] {
+  opaque
   mail.filter(item => item.to == reader).map(item => item.text)
 }
 
-// Whether each seated player has been sent just these texts, and nothing else has changed.
-spec fn Game.sends(self, before: Game, texts_for: fn(Player) -> [Text]) -> Bool {
-  identical(self, Game { ..before, mail: @mail }) and every reader: Player {
+// Whether each seated player has been sent just these texts, and nobody else anything.
+spec fn Game.has_sent(self, before: Game, texts_for: fn(Player) -> [Text]) -> Bool {
+  every reader: Player {
     sent_to(reader, @mail)
       == sent_to(reader, before.mail) + if @seating.has(reader) { texts_for(reader) } else { [] }
   }
+}
+
+spec fn Game.sends(self, before: Game, texts_for: fn(Player) -> [Text]) -> Bool {
+  identical(self, Game { ..before, mail: @mail }) and @has_sent(before, texts_for)
+}
+
+// A proof can only compare two screens if it knows that drawing them came to an end.
+spec fn Game.can_show(self, round: Round) -> Bool {
+  every reader in @seating.everyone() { wording.screen(round, reader, @pace) returns _ }
 }

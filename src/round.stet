@@ -54,6 +54,10 @@ pub fn Round.new(writer: Player, hole: Player, players: [Player], word: Str, sta
     }
   }
 
+  claim if players.all(player => players.count_of(player) == 1) {
+    result.watchers.keys() == players.filter(player => player != writer and player != hole)
+  }
+
   claim result.hole_answer is none and not result.has_leaned
   claim result.beats_left() == star.left() + last_call_beats
 
@@ -153,6 +157,17 @@ pub fn Round.beat(edit self, dice: Size) {
 pub fn Round.look(edit self, player: Player) -> List<Mark> fails Refusal {
   claim succeeds == old (not @is_over() and @watchers.get(player) is some(:holding))
   claim if fails { identical(self, old self) }
+  claim if fails why {
+    why
+      == if @is_over() {
+        :round_is_over
+      } else if @watchers.has(player) {
+        :already_looked
+      } else {
+        :not_watching
+      }
+  }
+
   claim if succeeds { result == @star.remains() }
   claim if succeeds { @watchers.get(player) == Watch.looked(@watcher_stake()) }
   claim only_changes_watcher(old self, self, player)
@@ -168,6 +183,15 @@ pub fn Round.look(edit self, player: Player) -> List<Mark> fails Refusal {
 pub fn Round.guess(edit self, player: Player, guess: Str) -> Answer fails Refusal {
   claim succeeds == old (not @is_over() and @watchers.get(player) is some(:looked(_)))
   claim if fails { identical(self, old self) }
+  claim if fails why {
+    why == match @watchers.get(player) {
+      _ if @is_over() => :round_is_over
+      some(:holding) => :look_first
+      some(:answered(_)) => :already_guessed
+      else => :not_watching
+    }
+  }
+
   claim if succeeds {
     result.is_right == words.is_match(guess, @word)
       and old @watchers.get(player) == Watch.looked(result.stake)
@@ -197,6 +221,17 @@ pub fn Round.may_guess_as_hole(self, player: Player) -> Bool {
 pub fn Round.guess_as_hole(edit self, player: Player, guess: Str) -> Answer fails Refusal {
   claim succeeds == old (not @is_over() and player == @hole and @hole_answer is none)
   claim if fails { identical(self, old self) }
+  claim if fails why {
+    why
+      == if @is_over() {
+        :round_is_over
+      } else if player == @hole {
+        :already_guessed
+      } else {
+        :not_the_hole
+      }
+  }
+
   claim if succeeds {
     result.is_right == words.is_match(guess, @word) and result.stake == @hole_stake()
   }
@@ -236,14 +271,16 @@ pub fn Round.leave(edit self, player: Player) {
 }
 
 spec fn only_changes_watcher(before: Round, after: Round, player: Player) -> Bool {
-  identical(after, Round { ..before, watchers: after.watchers }) and every other: Player {
-    if other != player { after.watchers.get(other) == before.watchers.get(other) }
-  }
+  identical(after, Round { ..before, watchers: after.watchers })
+    and after.watchers.keys() == before.watchers.keys()
+    and every other: Player {
+      if other != player { after.watchers.get(other) == before.watchers.get(other) }
+    }
 }
 
 // The writer scores what the boldest successful watcher does.
 pub fn Round.writer_points(self) -> Int {
-  claim every _, watch in @watchers { watch.points() <= result }
+  claim result >= 0 and every _, watch in @watchers { watch.points() <= result }
   claim result == 0 or any _, watch in @watchers {
     watch is :answered(answer) and answer.is_right and answer.stake == result
   }
@@ -267,9 +304,65 @@ pub fn Round.payouts(self) -> List<(Player, Int)> {
   }
 
   claim every watcher, watch in @watchers { result.has((watcher, watch.points())) }
+  claim result[2..].map(payout => payout.0) == @watchers.keys()
 
   hole_points = @hole_answer?.points() else 0
   var payouts: List<(Player, Int)> = [(@writer, @writer_points()), (@hole, hole_points)]
   for watcher, watch in @watchers { payouts.push((watcher, watch.points())) }
   payouts
+}
+
+// Whether two rounds differ only in their secrets: the word, the clue, which of its letters have
+// fallen, what anyone guessed, and whether the black hole has missed.
+pub spec fn Round.looks_like(self, other: Round) -> Bool {
+  @writer == other.writer
+    and @hole == other.hole
+    and @star.looks_like(other.star)
+    and @last_call == other.last_call
+    and @has_leaned == other.has_leaned
+    and @hit() == other.hit()
+    and @watchers.keys() == other.watchers.keys()
+    and every player: Player { @unworded(player) == other.unworded(player) }
+}
+
+spec fn Round.hit(self) -> Int? {
+  if @hole_answer is some(answer) and answer.is_right { answer.stake } else { none }
+}
+
+// A watcher's progress, without the word that they guessed.
+spec fn Round.unworded(self, player: Player) -> Watch? {
+  watch = @watchers.get(player)
+  if watch is some(:answered(answer)) {
+    Watch.answered(Answer { ..answer, guess: "" })
+  } else {
+    watch
+  }
+}
+
+// These let a claim in another module name the secrets. Code can't call them.
+pub spec fn Round.is_word(self, guess: Str) -> Bool { words.is_match(guess, @word) }
+
+pub spec fn Round.remains(self) -> [Mark] { @star.remains() }
+
+pub spec fn Round.swallowed(self) -> [Mark] { @star.swallowed() }
+
+pub proof fn alike_rounds_end_alike(one: Round, other: Round) {
+  require one.looks_like(other)
+  claim every player: Player {
+    one.watchers.get(player) is some(:answered(_))
+      or one.watchers.get(player) == other.watchers.get(player)
+  }
+
+  claim one.waiting() == other.waiting()
+  claim one.is_over() == other.is_over()
+  claim one.writer_points() == other.writer_points()
+  claim if one.is_over() { one.payouts() == other.payouts() }
+
+  prove every player, watch in one.watchers {
+    other.watchers.get(player)?.points() == watch.points()
+  }
+
+  prove every player, watch in other.watchers {
+    one.watchers.get(player)?.points() == watch.points()
+  }
 }

@@ -68,6 +68,8 @@ pub fn Seating.everyone(self) -> List<Player> {
 
 // Those who can be given a role.
 pub fn Seating.present(self) -> List<Player> {
+  claim every player in result { result.count_of(player) == 1 }
+
   @seats.filter(seat => not seat.is_away).map(seat => seat.player)
 }
 

@@ -43,6 +43,11 @@ pub spec fn Star.follows(self, before: Star) -> Bool {
   }
 }
 
+// From outside, all that shows of a star is how many letters it has, and how many have fallen.
+pub spec fn Star.looks_like(self, other: Star) -> Bool {
+  @left() == other.left() and @fallen() == other.fallen()
+}
+
 // Moves one letter into the hole. `dice` is a random number that picks it.
 pub fn Star.peel(edit self, dice: Size) {
   require @left() > 0

@@ -30,9 +30,13 @@ pub const help = """
 pub const not_writing = "It isn't your turn to write."
 pub const clue_spells_word = "That clue has the word in it. Try another."
 
+pub fn welcome(name: Str) -> Text { "Welcome, {name}.\n\n{help}\n" }
+
 pub fn gathering(missing: Int) -> Text {
   "Waiting for {missing.with_noun("more player", "more players")}."
 }
+
+pub fn heading(scores: Scores) -> Text { "\n=== Round {scores.played + 1} of {scores.rounds} ===" }
 
 pub fn assignment(word: Str, time: Duration) -> Text {
   """
