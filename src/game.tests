@@ -344,3 +344,31 @@ test "whoever comes, goes or falls silent, the table moves on" (steps: List<Step
   is_dealt = game.mail.any(mail => mail.text.contains("=== Round"))
   expect is_dealt or game.seating.present().size < 3
 }
+
+test "whenever the black hole misses, the others see just what they would of a lean" (
+  before: List<Step>,
+  after: List<Step>,
+) {
+  var missed = lit_game()
+  missed.beats(each(0, 4, 10, 14))
+  for step in before.first_items(3) {
+    if step is not :types(:hal, :right_guess | :wrong_guess) { missed.take_step(step, "apple") }
+  }
+
+  if missed.phase is not :falling(_) or not missed.seating.has(hal) { return }
+  var leaned = copy missed
+  missed.obey(hal, :guess("pear"))
+  leaned.obey(hal, :lean)
+  for step in after + [Step.beats(6), :beats(6), :beats(6)] {
+    if step is :types(:hal, :right_guess | :wrong_guess) { continue }
+    missed.take_step(step, "apple")
+    leaned.take_step(step, "apple")
+  }
+
+  // Only the reveal says which it was.
+  seen = missed.mail.filter(mail => mail.to != hal).map(mail => {
+    Mail { ..mail, text: mail.text.replace("hole, and guessed PEAR", "hole, and never guessed") }
+  })
+
+  expect seen == leaned.mail.filter(mail => mail.to != hal)
+}

@@ -151,3 +151,19 @@ spec fn Game.verdict(self, player: Player, text: Text) -> Bool? {
   has_guess = round.may_guess_as_hole(player) or round.watchers.get(player) is some(:looked(_))
   if has_guess and words.parse_guess(text) is some(guess) { round.is_word(guess) } else { none }
 }
+
+// At any point in a round, everyone else is sent the same whether the black hole misses or leans.
+// The table then looks alike either way, so nothing later tells them apart until the reveal.
+pub proof fn miss_looks_like_lean(game: Game, hole: Player, guess: Text, reader: Player) {
+  require game.is_settled(), game.phase is :falling(round) and hole == round.hole
+  require game.verdict(hole, guess) == false
+
+  claim if game.after(:types(hole, :guess(guess))) returns missed
+      and game.after(:types(hole, :lean)) returns leaned {
+    missed.looks_like(leaned) and (reader == hole or missed.sent_same(leaned, reader))
+  }
+
+  awake = game.woken(hole)
+  miss_hides(awake, hole, guess, reader)
+  settle_hides(awake.carried_out(hole, :guess(guess)), awake.carried_out(hole, :lean), reader)
+}

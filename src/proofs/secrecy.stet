@@ -194,6 +194,17 @@ proof fn hole_guess_hides(
   }
 }
 
+proof fn miss_hides(game: Game, hole: Player, guess: Text, reader: Player) {
+  require game.phase is :falling(round) and hole == round.hole and not round.is_over()
+  require game.verdict(hole, guess) == false
+  claim if game.carried_out(hole, :guess(guess)) returns a
+      and game.carried_out(hole, :lean) returns b {
+    hides(game, game, a, b, reader, reader != hole)
+      and a.phase is :falling(round)
+      and not round.is_over()
+  }
+}
+
 proof fn watcher_guess_hides(
   one: Game,
   other: Game,
