@@ -253,83 +253,222 @@ test "a player still gets to be the black hole if the one before them never writ
   expect holes.has("hal") and holes.has("ann") and holes.has("bob")
 }
 
+// Generated play.
+
 type Name = wren | hal | ann | bob | cy
-type Line = look | right_guess | wrong_guess | lean | clue | who | help
-type Step = beats(Beats) | types(Name, Line) | comes_or_goes(Name)
+
+type Line =
+  | look
+  | right_guess
+  | wrong_guess
+  | junk_guess
+  | lean
+  | clue
+  | short_clue
+  | long_clue
+  | odd_clue
+  | giveaway_clue
+  | who
+  | help
+  | junk
+
 type Beats = Int where 1 <= it <= 6
 
-fn Game.take_step(edit self, step: Step, word: Str) {
+type Step =
+  | beats(Beats)
+  | types(Name, Line)
+  | writer_types(Line)
+  | hole_types(Line)
+  | answers(Name, is_right: Bool)
+  | comes_or_goes(Name)
+  | until_dealt
+
+// Steps alone seldom get past the writing, so these are arranged round by round.
+type Turn { writing: List<Step>, skips_clue: Bool, falling: List<Step> }
+type Turns = List<Turn> where it.size <= 4
+
+fn steps_of(turns: [Turn]) -> List<Step> {
+  turns.flat_map(turn => {
+    clue: List<Step> = if turn.skips_clue { [] } else { [:writer_types(:clue), :beats(1)] }
+    [Step.until_dealt] + turn.writing + clue + turn.falling
+  })
+}
+
+// One call of the game, in terms that give away no table's secrets.
+type Act = beat | joins(Name) | leaves(Player) | types(Player, Line)
+
+fn Game.acts_for(self, step: Step) -> List<Act> {
   match step {
-    :beats(count) => @beats(count)
-    :comes_or_goes(name) => {
-      if @named(name) is some(player) { @leave(player) } else { _ = @join(name.name) }
-    }
-    :types(name, line) => {
-      player = @named(name) else return
-      @obey(player, match line {
-        :look => :look
-        :right_guess => :guess(word)
-        :wrong_guess => :guess("nothing")
-        :lean => :lean
-        :clue => :clue("0123456789")
-        :who => :who
-        :help => :help
-      })
-    }
+    :beats(count) => List.filled(count, Act.beat)
+    :types(name, line) => @typing(@named(name), [line])
+    :writer_types(line) => @typing(@writer(), [line])
+    :hole_types(line) => if @phase is :falling(round) { @typing(round.hole, [line]) } else { [] }
+    :answers(name, is_right) =>
+      @typing(@named(name), [:look, if is_right { :right_guess } else { :wrong_guess }])
+    :comes_or_goes(name) => [
+      if @named(name) is some(player) { :leaves(player) } else { :joins(name) },
+    ]
+    :until_dealt => @acts_until_dealt()
   }
+}
+
+fn Game.typing(self, player: Player?, lines: [Line]) -> List<Act> {
+  if player is some(typist) and @seating.has(typist) {
+    lines.map(line => Act.types(typist, line))
+  } else {
+    []
+  }
+}
+
+fn Game.acts_until_dealt(self) -> List<Act> {
+  if @phase is :gathering {
+    calls = Name.all.map(name => {
+      if @named(name) is some(player) { Act.types(player, :who) } else { Act.joins(name) }
+    })
+
+    return calls + List.filled(rest_beats, Act.beat)
+  }
+
+  var ahead = copy self, acts = List<Act>()
+  while ahead.phase is not :gathering {
+    was_resting = ahead.phase is :resting(_)
+    ahead.beat()
+    acts.push(:beat)
+    if was_resting and ahead.phase is :writing(_) { break }
+  }
+
+  acts
 }
 
 fn Game.named(self, name: Name) -> Player? {
   @seating.everyone().first_where(player => player.name == name.name)
 }
 
-// Two tables do the same things with different secrets. So a leak of the word, in any spelling,
-// makes their mail differ, and each of the clue's letters that is sent can be counted.
-test "whatever players do, nobody is sent text that they haven't earned" (steps: List<Step>) {
-  var one = lit_game("apple", "$$$$$ $$$$$"), other = lit_game("volcano", "&&&&& &&&&&")
-  var fallen = 0, may_look = Set.of([ann, bob])
-  expect one.take_mail() == other.take_mail()
-  for step in steps {
-    for part in if step is :beats(count) { List.filled(count, Step.beats(1)) } else { [step] } {
-      one.take_step(part, "apple")
-      other.take_step(part, "volcano")
-      mail = one.take_mail()
-      other_mail = other.take_mail()
-      expect mail.size == other_mail.size
-      if one.phase is not :falling(_) {
-        latecomers = one.seating.everyone().filter(player => player.id > bob.id)
-        for at, item in mail {
-          if latecomers.has(item.to) { expect item == other_mail[at] }
-        }
+fn Game.writer(self) -> Player? {
+  match @phase {
+    :writing(draft) => draft.writer
+    :falling(round) => round.writer
+    :gathering | :resting(_) => none
+  }
+}
 
-        return
+// A game, and the secrets that its players type. Every clue has ten letters.
+type Table { game: Game, clue: Text = "01234 56789", miss: Text = "pear", word: Text = "apple" }
+
+// Returns the mail that it sends.
+fn Table.act(edit self, act: Act) -> List<Mail> {
+  match act {
+    :beat => @game.beat()
+    :joins(name) => _ = @game.join(name.name)
+    :leaves(player) => @game.leave(player)
+    :types(player, line) => @game.obey(player, @command_for(line))
+  }
+
+  if @game.phase is :writing(draft) { @word = draft.word }
+  @game.take_mail()
+}
+
+fn Table.command_for(self, line: Line) -> Command {
+  match line {
+    :look => :look
+    :right_guess => :guess(@word)
+    :wrong_guess => :guess(@miss)
+    :junk_guess => :guess("{@word},{@miss}")
+    :lean => :lean
+    :clue => :clue(@clue)
+    :short_clue => :clue(@clue[..4])
+    :long_clue => :clue(@clue.repeat(5))
+    :odd_clue => :clue("{@clue} é")
+    :giveaway_clue => :clue("{@clue} {@word}")
+    :who => :who
+    :help => :help
+    :junk => :unknown
+  }
+}
+
+fn Table.take_step(edit self, step: Step) -> List<Mail> {
+  var mail = List<Mail>()
+  for act in @game.acts_for(step) { mail.append(@act(act)) }
+  mail
+}
+
+// What the players of a lit round have earned, worked out from what they did.
+type Earnings { hole: Player, players: Set<Player>, may_look: Set<Player>, fallen: Int = 0 }
+
+// Hides the word from its writer's mail, and a round's secrets from the mail that ends it.
+fn Table.masked(self, text: Str, is_writing: Bool, has_played: Bool) -> Text {
+  word = @word.upper_ascii()
+  if is_writing { return text.replace("The secret word is {word}.", "(word)") }
+  if not has_played { return Text(text) }
+  text
+    .replace("The word was {word}, and the clue was: {@clue}", "(reveal)")
+    .replace("guessed {word}", "(hit)")
+    .replace("guessed {@miss.upper_ascii()}", "(miss)")
+}
+
+// Returns what a player is sent, with each line that shows a side of the clue taken out, and the
+// number of letters on each of those.
+fn Table.read(self, mail: [Mail], reader: Player, has_played: Bool) -> (List<Text>, List<Int>) {
+  is_writing = @game.phase is :writing(draft) and draft.writer == reader
+  var lines = List<Text>(), letters = List<Int>()
+  for item in mail.filter(item => item.to == reader) {
+    for line in @masked(item.text, is_writing, has_played).lines() {
+      if line.replace("·", @clue[..1]) == "  {@clue}" {
+        letters.push(line.count(@clue[..1]))
+      } else {
+        lines.push(line)
+      }
+    }
+  }
+
+  (lines, letters)
+}
+
+// Two tables do the same things, with different words, guesses, shapes of clue and orders of
+// falling. So once what each player has earned is taken out, any leak makes their mail differ.
+test "over whole games, each player is sent what they've earned and no more" (turns: Turns) {
+  var one = Table { game: Game(3s, seed: 1), clue: "$$$$$ $$$$$", miss: "zzz" }
+  var other = Table { game: Game(3s, seed: 2), clue: "&& &&& &&&&&", miss: "qqqqqq" }
+  var earned: Earnings? = none
+  for step in steps_of(turns) + [Step.until_dealt] {
+    for act in one.game.acts_for(step) {
+      present = Set.of(one.game.seating.present())
+      mail = one.act(act)
+      other_mail = other.act(act)
+      var played = Set<Player>(), shown = Map<Player, Int>()
+      if one.game.phase is not :falling(_) {
+        if earned.take() is some(ended) { played = ended.players }
+      } else if edit earned is some(round) {
+        if act is :beat {
+          round.fallen = min(round.fallen + 1, 10)
+          shown[round.hole] = round.fallen
+        } else if act is :types(player, :look) and round.may_look.swap_remove(player) {
+          shown[player] = 10 - round.fallen
+        }
+      } else if one.game.phase is :falling(round) {
+        may_look = present.difference(Set.of([round.writer, round.hole]))
+        earned = Earnings { hole: round.hole, players: present, may_look }
+        shown[round.hole] = 0
       }
 
-      if part is :beats(_) { fallen = min(fallen + 1, 10) }
-      expect mail.map(item => Mail { ..item, text: item.text.replace("$", "&") }) == other_mail
-      for player in one.seating.everyone() {
-        is_looking = part is :types(name, :look) and name.name == player.name
-        earned = if player == hal and part is :beats(_) {
-          fallen
-        } else if is_looking and may_look.has(player) {
-          may_look.swap_remove(player)
-          10 - fallen
-        } else {
-          0
-        }
-
-        expect mail.filter(item => item.to == player).sum(item => item.text.count("$")) == earned
+      expect mail.map(item => item.to) == other_mail.map(item => item.to)
+      for reader in one.game.seating.everyone() {
+        (lines, letters) = one.read(mail, reader, played.has(reader))
+        expect (lines, letters) == other.read(other_mail, reader, played.has(reader))
+        expect letters == if shown.get(reader) is some(count) { [count] } else { [] }
+        expect lines.has("(reveal)") == played.has(reader)
       }
     }
   }
 }
 
 test "whoever comes, goes or falls silent, the table moves on" (steps: List<Step>) {
-  var game = each(Game(3s, seed: 1), dealt_game(), lit_game())
+  var table = Table { game: each(Game(3s, seed: 1), dealt_game(), lit_game()) }
+  table.game.mail.clear()
   for step in steps {
-    game.mail.clear()
-    game.take_step(step, "apple")
-    expect game.mail.all(mail => game.seating.has(mail.to))
+    mail = table.take_step(step)
+    game = table.game
+    expect mail.all(item => game.seating.has(item.to))
     if game.phase is :gathering { expect game.seating.present().size < 3 }
     if game.phase is :falling(round) {
       for watcher, watch in round.watchers {
@@ -339,36 +478,41 @@ test "whoever comes, goes or falls silent, the table moves on" (steps: List<Step
   }
 
   // From here on nobody types, and the longest wait is a silent writer's and then a rest.
-  game.mail.clear()
-  game.beats(30 + 5)
-  is_dealt = game.mail.any(mail => mail.text.contains("=== Round"))
-  expect is_dealt or game.seating.present().size < 3
+  table.game.beats(30 + 5)
+  is_dealt = table.game.mail.any(mail => mail.text.contains("=== Round"))
+  expect is_dealt or table.game.seating.present().size < 3
+}
+
+fn Step.is_holes_guess(self) -> Bool {
+  self is :types(:hal, :right_guess | :wrong_guess)
+    | :hole_types(:right_guess | :wrong_guess)
+    | :answers(:hal, _)
 }
 
 test "whenever the black hole misses, the others see just what they would of a lean" (
   before: List<Step>,
   after: List<Step>,
 ) {
-  var missed = lit_game()
-  missed.beats(each(0, 4, 10, 14))
+  var missed = Table { game: lit_game() }
+  missed.game.beats(each(0, 4, 10, 14))
   for step in before.first_items(3) {
-    if step is not :types(:hal, :right_guess | :wrong_guess) { missed.take_step(step, "apple") }
+    if not step.is_holes_guess() { _ = missed.take_step(step) }
   }
 
-  if missed.phase is not :falling(_) or not missed.seating.has(hal) { return }
+  :falling(round) = copy missed.game.phase else return
+  if round.hole != hal or not missed.game.seating.has(hal) { return }
   var leaned = copy missed
-  missed.obey(hal, :guess("pear"))
-  leaned.obey(hal, :lean)
-  for step in after + [Step.beats(6), :beats(6), :beats(6)] {
-    if step is :types(:hal, :right_guess | :wrong_guess) { continue }
-    missed.take_step(step, "apple")
-    leaned.take_step(step, "apple")
+  var seen = missed.act(:types(hal, :wrong_guess)), expected = leaned.act(:types(hal, :lean))
+  for step in after.filter(step => not step.is_holes_guess()) + [Step.until_dealt] {
+    seen.append(missed.take_step(step))
+    expected.append(leaned.take_step(step))
   }
 
   // Only the reveal says which it was.
-  seen = missed.mail.filter(mail => mail.to != hal).map(mail => {
-    Mail { ..mail, text: mail.text.replace("hole, and guessed PEAR", "hole, and never guessed") }
+  hals = "hal was the black hole, and"
+  unrevealed = seen.filter(mail => mail.to != hal).map(mail => {
+    Mail { ..mail, text: mail.text.replace("{hals} guessed PEAR", "{hals} never guessed") }
   })
 
-  expect seen == leaned.mail.filter(mail => mail.to != hal)
+  expect unrevealed == expected.filter(mail => mail.to != hal)
 }
