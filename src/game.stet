@@ -120,8 +120,11 @@ pub fn Game.new(pace: Duration, seed: Int) -> Game {
   Game { pace, rng: random.new(seed) }
 }
 
+pub spec fn Game.unsent(self) -> [Mail] { @mail }
+
 pub fn Game.take_mail(edit self) -> List<Mail> {
   proved require @is_settled()
+  claim result == old @mail and identical(self, Game { ..old self, mail: [] })
 
   replace(edit @mail, [])
 }

@@ -3,7 +3,7 @@
 import shared_state { SharedState, Table, Tx, Visitor }
 import tasks
 import ./command { Command }
-import ./game { Game }
+import ./game { Game, Mail }
 import ./player { Player }
 
 const max_outbox_size = 256 << 10  // A player who falls further behind than this is disconnected.
@@ -26,12 +26,27 @@ pub fn new(take game: Game) -> SharedState<State> {
 }
 
 fn State.deliver_mail(edit self, edit tx: Tx) {
-  for mail in @game.take_mail() {
+  // An outbox gains its own player's mail, in order, and nothing else. It gains all of that mail
+  // unless it overflows.
+  claim every id: Int { @has_delivered(old self, id, old @game.unsent()) }
+  claim @game.unsent().is_empty()
+
+  letters = @game.take_mail()
+  for at, mail in letters {
+    invariant every id: Int { @has_delivered(old self, id, letters[..at]) }
+
     edit outbox = @outboxes.at_to_edit(mail.to.id)
     if outbox.text.size + mail.text.size >= max_outbox_size { outbox.has_overflowed = true }
     if not outbox.has_overflowed { outbox.text.add("{mail.text}\n") }
     tx.wake_all(mail_signal(mail.to))
   }
+}
+
+spec fn State.has_delivered(self, before: State, id: Int, letters: [Mail]) -> Bool {
+  some(was) = before.outboxes.get(id) else return not @outboxes.has(id)
+  due = was.text + letters.filter(mail => mail.to.id == id).flat_map(mail => mail.text + "\n")
+  @outboxes.get(id) is some(now)
+    and if now.has_overflowed { now.text.is_prefix_of(due) } else { now.text == due }
 }
 
 pub fn join(name: Str) -> Player {
