@@ -139,3 +139,69 @@ test "a player who stops reading delays nobody, and loses their seat" {
     _ = await_text("ann", "bob has left.")
   })
 }
+
+// Every letter of the clue is a `$`, which nothing else that the server says has.
+test "each connection is sent only its own secrets" {
+  with_server(() => {
+    sit_down(["wren", "hal", "ann", "bob"])
+    _ = receive("nameless")
+    (_, rest) = await_text("wren", "The secret word is ").cut_text("The secret word is ")
+    (word, _) = (rest else "").cut('.')
+    _ = send("wren", "CLUE $$$$$ $$$$$\n")
+    inside = await_text("hal", "6 of 10 letters left")
+    expect inside.count("$") == 1 + 2 + 3 + 4
+    looked = send("ann", "LOOK\n")
+    expect looked.count("$") == 6
+    expect not "{inside}{looked}".contains(word)
+
+    // Whoever takes the black hole's name gets neither its letters nor the reveal.
+    close("hal")
+    _ = await_text("wren", "hal has left.")
+    sit_down(["hal"])
+    close("ann")
+    expect send("bob", "LOOK\n").count("$") == 6
+    expect send("bob", "GUESS {word}\n").contains("The word was {word}")
+    outside = await_text("hal", "Scores:")
+    expect not outside.contains("$") and not outside.contains(word)
+    expect receive("nameless") == ""
+  })
+}
+
+test "a connection with no name is ended by QUIT, a huge line or five minutes of silence" {
+  with_server(() => {
+    sit_down(["ann"])
+    expect write_bytes("quitter", "QUIT\n", 1s).is_closed()
+    flood = write_bytes("flooder", "{"x".repeat(5000)}\n", 1s)
+    expect flood.bytes().ends_with("That line is too long.\r\n") and flood.is_closed()
+    _ = receive("silent")
+    wait(5m)
+    expect receive("silent") == "Come back when you've thought of a name.\r\n"
+    expect send("ann", "WHO\n").starts_with("At the table: ann.")
+  })
+}
+
+test "silent players keep their seats, and their turns run out one after another" {
+  with_server(() => {
+    sit_down(["wren", "hal", "ann", "bob"])
+    wait(10m)
+    expect receive("bob").count("wrote nothing") == 2
+    _ = send("wren", "\n")
+    _ = await_text("ann", "You are the WRITER.")
+  })
+}
+
+// Its own HELPs fill the slow player's socket, and then the news of a visitor fills its outbox.
+test "a player who falls too far behind is told so and cut off" {
+  with_server(() => {
+    sit_down(["slow"])
+    _ = write_bytes("slow", "HELP\n".repeat(150), 0s)
+    for _ in 0..3500 {
+      _ = write_bytes("visitor", "averylongvisitor\nQUIT\n", 5ms)
+      close("visitor")
+    }
+
+    _ = await_text("slow", "You fell too far behind.")
+    close("slow")
+    sit_down(["slow"])
+  })
+}
