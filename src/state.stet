@@ -31,9 +31,9 @@ fn State.deliver_mail(edit self, edit tx: Tx) {
   claim every id: Int { @has_delivered(old self, id, old @game.unsent()) }
   claim @game.unsent().is_empty()
 
-  letters = @game.take_mail()
-  for at, mail in letters {
-    invariant every id: Int { @has_delivered(old self, id, letters[..at]) }
+  unsent = @game.take_mail()
+  for at, mail in unsent {
+    invariant every id: Int { @has_delivered(old self, id, unsent[..at]) }
 
     edit outbox = @outboxes.at_to_edit(mail.to.id)
     if outbox.text.size + mail.text.size >= max_outbox_size { outbox.has_overflowed = true }
@@ -42,9 +42,9 @@ fn State.deliver_mail(edit self, edit tx: Tx) {
   }
 }
 
-spec fn State.has_delivered(self, before: State, id: Int, letters: [Mail]) -> Bool {
+spec fn State.has_delivered(self, before: State, id: Int, unsent: [Mail]) -> Bool {
   some(was) = before.outboxes.get(id) else return not @outboxes.has(id)
-  due = was.text + letters.filter(mail => mail.to.id == id).flat_map(mail => mail.text + "\n")
+  due = was.text + unsent.filter(mail => mail.to.id == id).flat_map(mail => mail.text + "\n")
   @outboxes.get(id) is some(now)
     and if now.has_overflowed { now.text.is_prefix_of(due) } else { now.text == due }
 }

@@ -1,0 +1,96 @@
+// The terms that Game's claims use. Nothing here runs.
+part of game
+
+// What's true between any two events: the table doesn't wait in a phase that's finished or can't
+// go on, and waits for more players only if it has too few.
+pub spec fn Game.is_settled(self) -> Bool {
+  has_enough = @seating.present().size >= 3
+  @is_sound() and match @phase {
+    :gathering => not has_enough
+    :resting(_) => has_enough
+    :writing(draft) => has_enough and @seating.has(draft.writer)
+    :falling(round) => not round.is_over()
+  }
+}
+
+// What's true even before the table has settled. A round waits for nobody who has left.
+spec fn Game.is_sound(self) -> Bool {
+  @beats_to_deal() <= 80 and match @phase {
+    :gathering => true
+    :resting(beats) => beats >= 1
+    :writing(draft) => @scores is not none and draft.beats_left >= 1
+    :falling(round) => @scores is not none
+      and every watcher, watch in round.watchers { @seating.has(watcher) or not watch.is_waiting() }
+  }
+}
+
+// Whether a player's move has left the countdown, the line and the scores alone.
+spec fn Game.is_in_step_with(self, before: Game) -> Bool {
+  @is_sound()
+    and @beats_to_deal() <= before.beats_to_deal()
+    and @is_in_phase_of(before)
+    and @seating == before.seating
+    and identical(@scores, before.scores)
+}
+
+spec fn Game.is_in_phase_of(self, before: Game) -> Bool {
+  match (@phase, before.phase) {
+    (:gathering, :gathering) | (:resting(_), :resting(_)) | (:writing(_), :writing(_)) => true
+    (:falling(round), :falling(earlier)) => every player: Player {
+      round.has_role(player) == earlier.has_role(player)
+    }
+    else => false
+  }
+}
+
+// A game starts with no points, and they last until it ends or the table empties.
+spec fn Game.keeps_scores_of(self, before: Game) -> Bool {
+  identical(@scores, before.scores) or match @scores {
+    none => @seating.everyone().is_empty()
+    some(scores) => before.scores is none and scores.is_new()
+  }
+}
+
+// Whether a round's payouts have been added to the scores, or else it was the game's last.
+spec fn Game.has_paid(self, before: Game, round: Round) -> Bool {
+  round.is_over() and before.scores is some(earlier) and match @scores {
+    some(scores) => scores.adds(earlier, round.payouts()) and scores.played < scores.rounds
+    none => earlier.played + 1 >= earlier.rounds
+  }
+}
+
+// The most beats that can pass until a word is dealt, or the table finds that it's short of
+// players.
+spec fn Game.beats_to_deal(self) -> Int {
+  from_lighting = star.max_letters + round.last_call_beats + rest_beats
+  match @phase {
+    :gathering => 0
+    :resting(beats) => beats
+    :writing(draft) => from_lighting + if draft.star is none { draft.beats_left } else { 1 }
+    :falling(round) => round.beats_left() + rest_beats
+  }
+}
+
+pub spec fn Game.unsent(self) -> [Mail] { @mail }
+
+spec fn sent_to(reader: Player, mail: [Mail]) -> [Text] {
+  opaque
+  mail.filter(item => item.to == reader).map(item => item.text)
+}
+
+// Whether each seated player has been sent just these texts, and nobody else anything.
+spec fn Game.has_sent(self, before: Game, texts_for: fn(Player) -> [Text]) -> Bool {
+  every reader: Player {
+    sent_to(reader, @mail)
+      == sent_to(reader, before.mail) + if @seating.has(reader) { texts_for(reader) } else { [] }
+  }
+}
+
+spec fn Game.sends(self, before: Game, texts_for: fn(Player) -> [Text]) -> Bool {
+  identical(self, Game { ..before, mail: @mail }) and @has_sent(before, texts_for)
+}
+
+// A proof can only compare two screens if it knows that drawing them came to an end.
+spec fn Game.can_show(self, round: Round) -> Bool {
+  every reader in @seating.everyone() { wording.screen(round, reader, @pace) returns _ }
+}
