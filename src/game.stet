@@ -262,6 +262,11 @@ fn Game.light(edit self, draft: Draft, star: Star) {
     and Seating.pick_hole returned round.hole
     and every player in @seating.present() { round.has_role(player) }
 
+  // The round is played for the word that was dealt, with the star that was wound.
+  claim @phase is :falling(round)
+    and round.remains() == star.remains()
+    and every guess: Text { round.is_word(guess) == words.is_match(guess, draft.word) }
+
   hole = @seating.pick_hole(draft.writer)
   round = Round(draft.writer, hole, @seating.present(), draft.word, star)
   proof seating.has_a_third(@seating, draft.writer, hole)
