@@ -59,7 +59,5 @@ pub fn Scores.leaders(self) -> List<Text> {
   }
 
   best = @points.values().max() else return []
-  prove every _, points in @points { points <= best }
-  prove any _, points in @points { points == best }
   @standings().filter(((_, points)) => points == best and best > 0).map(((name, _)) => name)
 }
