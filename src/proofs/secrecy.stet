@@ -187,6 +187,8 @@ proof fn hole_guess_hides(
   claim if one.carried_out(player, :guess(text)) returns a
       and other.carried_out(player, :guess(other_text)) returns b {
     hides(one, other, a, b, reader, one.on_show_to(reader) == other.on_show_to(reader))
+  } by {
+    cases reader == player, one.verdict(player, text) is none
   }
 
   if one.phase is :falling(round) and other.phase is :falling(other_round) {
