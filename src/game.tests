@@ -253,6 +253,16 @@ test "a player still gets to be the black hole if the one before them never writ
   expect holes.has("hal") and holes.has("ann") and holes.has("bob")
 }
 
+test "a writer whose round is called off by someone else's drop still gets their turn" {
+  var game = dealt_game()
+  if each(true, false) { _ = game.say(wren, "clue cider fruit") }
+  for player in [ann, bob] { game.leave(player) }
+  expect game.heard(wren).contains("The round is called off.")
+  _ = game.join("ann")
+  game.beats(rest_beats)
+  expect game.heard(wren).contains("You are the WRITER.")
+}
+
 // Generated play.
 
 type Name = wren | hal | ann | bob | cy
