@@ -39,6 +39,8 @@ pub type Game {
   claim every pub method except [beat] {
     old @phase is :gathering or @beats_to_deal() <= old @beats_to_deal()
   }
+  // Nobody's coming, going or typing moves a player back in the line to write.
+  claim every pub method except [beat] { seating.keeps_places(old @seating, @seating) }
   // Points change only as a round ends. `settle` says by how much.
   claim every pub method {
     (old @phase is :falling(_) and @phase is not :falling(_)) or @keeps_scores_of(old self)
@@ -105,6 +107,13 @@ pub fn Game.beat(edit self) {
     :gathering => true
     :resting(1) => @phase is :writing(_)
     else => @beats_to_deal() < old @beats_to_deal()
+  }
+
+  // The line moves only once its writer has had their turn: their star is lit, or their time is up.
+  claim if old @phase is :writing(draft) and (draft.star is not none or draft.beats_left == 1) {
+    @seating.has_sent_back(old @seating, draft.writer)
+  } else {
+    @seating.everyone() == old @seating.everyone()
   }
 
   @advance()

@@ -143,7 +143,12 @@ spec fn Seating.waited_at_least(self, stars: Int) -> Int {
   @seats.count(seat => seat.stars_waited >= stars)
 }
 
-spec fn keeps_places(before: Seating, after: Seating) -> Bool {
+// Whether the player has gone to the back of the line, and the rest have closed up.
+pub spec fn Seating.has_sent_back(self, before: Seating, player: Player) -> Bool {
+  before.has(player) and @everyone() == before.everyone().without(before.place(player)) + [player]
+}
+
+pub spec fn keeps_places(before: Seating, after: Seating) -> Bool {
   every seat in before.seats {
     if after.has(seat.player) { after.place(seat.player) <= before.place(seat.player) }
   }
