@@ -43,6 +43,8 @@
 - Points go by name, so they survive a drop. They're cleared when the game ends or the table empties.
 - A round is called off, and isn't counted, if its writer leaves or fewer than three players remain
   before the star is lit. After that it goes on whoever leaves, even the black hole.
+- A writer goes to the back of the line when their star is lit or their time runs out. If the round
+  is called off because others left, they keep their place, and get a new word.
 - A writer who runs out of time gets no roles until they send any line.
 - There are 15 seconds between rounds. No word repeats until all have been dealt.
 - A player who is 256 KB behind, or has blocked the server's writes for a minute, is disconnected.

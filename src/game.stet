@@ -156,10 +156,13 @@ fn Game.advance(edit self) {
   proved require @is_settled()
   claim @is_sound()
 
-  match @phase {
+  match copy @phase {
     :gathering => {}
     :resting(beats) => if beats > 1 { @phase = :resting(beats - 1) } else { @deal() }
-    :writing(draft) => if draft.star is some(star) { @light(draft, star) } else { @wait_on(draft) }
+    :writing(draft) => {
+      if draft.star is some(star) { @light(draft, star) } else { @wait_on(draft) }
+      if @phase is not :writing(_) { @seating.end_turn(draft.writer) }
+    }
     :falling(_) => @let_fall()
   }
 }
@@ -204,11 +207,11 @@ fn Game.deal(edit self) {
   proved require @is_settled() and @phase is :resting(_)
   claim @is_settled() and @keeps_scores_of(old self)
   claim @phase is :writing(draft) and draft.writer == old @seating.present()[0]
-  claim Seating.pick_writer.calls.size == 1
+  claim @seating == old @seating
   claim @scores is some(scores)
     and @has_sent(old self, reader => [wording.heading(scores), @situation(reader)])
 
-  writer = @seating.pick_writer()
+  writer = @seating.next_writer()
   word = @deck.draw(edit @rng)
   @phase = :writing(Draft { writer, word })
   scores = @scores else Scores(@seating.present().size)
@@ -221,7 +224,7 @@ fn Game.wait_on(edit self, draft: Draft) {
   proved require @is_settled() and @phase == :writing(draft) and draft.star is none
   claim @is_sound() and @beats_to_deal() < old @beats_to_deal()
   claim @phase is not :falling(_) and (@phase is not :gathering or @is_settled())
-  claim identical(@scores, old @scores)
+  claim identical(@scores, old @scores) and @seating.everyone() == old @seating.everyone()
   claim never panics
 
   beats_left = draft.beats_left - 1
@@ -258,12 +261,13 @@ fn Game.write_clue(edit self, player: Player, text: Str) {
 fn Game.light(edit self, draft: Draft, star: Star) {
   proved require @is_settled() and @phase == :writing(draft) and draft.star == star
   claim @is_settled() and @beats_to_deal() < old @beats_to_deal()
-  claim identical(@scores, old @scores)
+  claim identical(@scores, old @scores) and @seating.everyone() == old @seating.everyone()
   claim @phase is :falling(round) and @can_show(round) and @has_sent(old self, reader => [
-    "\n{@situation(reader)}",
+    "\n{wording.role(round, reader)}",
     wording.screen(round, reader, @pace),
   ])
-  claim every reader in @seating.everyone() { @situation(reader) returns _ }
+  claim @phase is :falling(round)
+    and every reader in @seating.everyone() { wording.role(round, reader) returns _ }
 
   // Everyone who is present gets a role, and the line picks the black hole.
   claim @phase is :falling(round)
@@ -282,7 +286,17 @@ fn Game.light(edit self, draft: Draft, star: Star) {
   prove not round.is_over()
   prove every watcher, _ in round.watchers { @seating.has(watcher) }
   @phase = :falling(round)
-  @mail.append(to_each(@seating.everyone(), player => "\n{@situation(player)}"))
+  @tell_roles(round)
+}
+
+fn Game.tell_roles(edit self, round: Round) {
+  claim @can_show(round) and @sends(old self, reader => [
+    "\n{wording.role(round, reader)}",
+    wording.screen(round, reader, @pace),
+  ])
+  claim every reader in @seating.everyone() { wording.role(round, reader) returns _ }
+
+  @mail.append(to_each(@seating.everyone(), player => "\n{wording.role(round, player)}"))
   @mail.append(to_each(@seating.everyone(), player => wording.screen(round, player, @pace)))
 }
 

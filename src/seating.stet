@@ -18,7 +18,7 @@ pub type Seating { seats: List<Seat> = [], next_id: Int = 0 }
     }
   }
   // Only their own turn sends a player back in line, whoever comes, goes or sits out.
-  claim every pub method except [pick_writer] { keeps_places(old self, self) }
+  claim every pub method except [end_turn] { keeps_places(old self, self) }
   claim every pub method except [pick_hole] { keeps_waits(old self, self) }
   claim every pub method except [join] { @next_id == old @next_id }
 
@@ -82,21 +82,30 @@ pub fn Seating.set_away(edit self, player: Player, is_away: Bool) {
   @seats[@position(player)].is_away = is_away
 }
 
-// Picks whoever is first in line, and sends them to the back.
-pub fn Seating.pick_writer(edit self) -> Player {
-  claim (old @seats).find_where(seat => not seat.is_away) is some(at)
-    and result == (old @seats)[at].player
-    and @seats == (old @seats).without(at) + [(old @seats)[at]]
+// They keep their place until `end_turn`, so a round that's called off doesn't cost them their
+// turn.
+pub fn Seating.next_writer(self) -> Player {
+  claim @seats.find_where(seat => not seat.is_away) is some(at) and result == @seats[at].player
 
-  // Everyone else who could have written moves up, so their turn comes.
-  claim every player in old @present() {
-    player == result or @place(player) == old @place(player) - 1
+  @present().first() else panic("nobody is present")
+}
+
+// Sends a writer to the back of the line.
+pub fn Seating.end_turn(edit self, writer: Player) {
+  proved require @has(writer)
+  claim never panics
+  claim @has_sent_back(old self, writer)
+  claim @seats == old (@seats.without(@place(writer)) + [@seats[@place(writer)]])
+  claim @present().size == old @present().size
+  claim every player: Player { @has(player) == old @has(player) }
+
+  // Everyone who was behind them moves up, so their turn comes.
+  claim every player in old @everyone() {
+    if old (@place(player) > @place(writer)) { @place(player) == old @place(player) - 1 }
   }
 
-  writer = @present().first() else panic("nobody is present")
   seat = @seats.remove(@position(writer))
   @seats.push(seat)
-  writer
 }
 
 // The black hole is whoever will write next, so one line shares out both roles. But that skips a

@@ -4,13 +4,19 @@ fn seating_of(count: Int) -> Seating {
   seating
 }
 
+fn Seating.take_turn(edit self) -> Player {
+  writer = @next_writer()
+  @end_turn(writer)
+  writer
+}
+
 test "in each lap, everyone writes once and is the black hole once" {
   count = each(3, 4, 7, max_players)
   var seating = seating_of(count)
   for _ in 0..2 {
     var writers = Set<Player>(), holes = Set<Player>()
     for _ in 0..count {
-      writer = seating.pick_writer()
+      writer = seating.take_turn()
       hole = seating.pick_hole(writer)
       expect hole != writer and writers.add(writer) and holes.add(hole)
     }
@@ -19,20 +25,20 @@ test "in each lap, everyone writes once and is the black hole once" {
 
 test "reconnecting doesn't jump the line" {
   var seating = seating_of(3)
-  first = seating.pick_writer()
+  first = seating.take_turn()
   seating.leave(first)
   expect seating.join(first.name) != first
-  expect List.filled_by(3, _ => seating.pick_writer().name) == ["p1", "p2", "p0"]
+  expect List.filled_by(3, _ => seating.take_turn().name) == ["p1", "p2", "p0"]
 }
 
 test "someone who is away is passed over, and keeps their place" {
   var seating = seating_of(4)
   sleeper = seating.everyone()[0]
   seating.set_away(sleeper, true)
-  writer = seating.pick_writer()
+  writer = seating.take_turn()
   expect writer.name == "p1" and seating.pick_hole(writer).name == "p2"
   seating.set_away(sleeper, false)
-  expect seating.pick_writer() == sleeper
+  expect seating.take_turn() == sleeper
 }
 
 test "a name is used once, and the table has a size" {
@@ -41,18 +47,18 @@ test "a name is used once, and the table has a size" {
   expect seating.join("late") fails :table_full
 }
 
-test "one round that's called off doesn't upset the order of later ones" {
+test "one turn that runs out doesn't upset the order of later ones" {
   count = each(3, 4, 7)
   var seating = seating_of(count)
-  called_off = each(0..2 * count)
+  run_out = each(0..2 * count)
   for turn in 0..6 * count {
-    writer = seating.pick_writer()
-    if turn != called_off { expect seating.pick_hole(writer) == seating.present()[0] }
+    writer = seating.take_turn()
+    if turn != run_out { expect seating.pick_hole(writer) == seating.present()[0] }
   }
 }
 
 type Name = a | b | c | d | e
-type Step = round | round_called_off | comes_or_goes(Name) | dozes_or_wakes(Name) | rejoins(Name)
+type Step = round | turn_runs_out | comes_or_goes(Name) | dozes_or_wakes(Name) | rejoins(Name)
 
 fn Seating.named(self, name: Name) -> Player? {
   @everyone().first_where(player => player.name == name.name)
@@ -72,12 +78,12 @@ test "whoever comes, goes or sits out, everyone who stays gets both roles" (habi
   for _ in 0..30 {
     for step in habits {
       match step {
-        :round | :round_called_off => {
+        :round | :turn_runs_out => {
           present = seating.present()
           if present.size < 3 { continue }
-          writer = seating.pick_writer()
+          writer = seating.take_turn()
           expect present.has(writer) and pass_over(edit not_writer, present, writer) < 5
-          if step is :round_called_off { continue }
+          if step is :turn_runs_out { continue }
           others = present.filter(player => player != writer)
           hole = seating.pick_hole(writer)
           expect others.has(hole) and pass_over(edit not_hole, others, hole) < 3 * 5

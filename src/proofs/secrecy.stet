@@ -14,6 +14,11 @@ proof fn who_hides(one: Game, other: Game) {
   claim one.who_is_here() == other.who_is_here()
 }
 
+proof fn role_hides(one: Round, other: Round, reader: Player) {
+  require one.looks_like(other)
+  claim wording.role(one, reader) == wording.role(other, reader)
+}
+
 proof fn screen_hides(one: Round, other: Round, reader: Player, pace: Duration) {
   require one.looks_like(other)
   require reader != one.hole
@@ -335,27 +340,41 @@ proof fn deal_hides(one: Game, other: Game, reader: Player) {
   }
 }
 
-proof fn wait_hides(one: Game, other: Game, reader: Player) {
+fn Game.waited_on(take self, draft: Draft) -> Game {
+  proved require @is_settled() and @phase == :writing(draft) and draft.star is none
+
+  @wait_on(draft)
+  self
+}
+
+proof fn wait_hides(one: Game, other: Game, draft: Draft, other_draft: Draft, reader: Player) {
   require one.is_settled(), other.is_settled(), one.looks_like(other)
-  require one.phase is :writing(draft) and draft.star is none
-  claim if one.advanced() returns a and other.advanced() returns b {
+  require one.phase == :writing(draft), other.phase == :writing(other_draft), draft.star is none
+  claim if one.waited_on(draft) returns a and other.waited_on(other_draft) returns b {
     hides(one, other, a, b, reader, true)
   }
+}
+
+fn Game.lit(take self) -> Game {
+  proved require @is_settled()
+
+  if copy @phase is :writing(draft) and draft.star is some(star) { @light(draft, star) }
+  self
 }
 
 proof fn light_hides(one: Game, other: Game, reader: Player) {
   require one.is_settled(), other.is_settled(), one.looks_like(other)
   require one.phase is :writing(draft) and draft.star is not none
-  claim if one.advanced() returns a and other.advanced() returns b {
+  claim if one.lit() returns a and other.lit() returns b {
     hides(one, other, a, b, reader, a.on_show_to(reader) == b.on_show_to(reader))
   }
 
-  if one.advanced() returns a and other.advanced() returns b {
+  if one.lit() returns a and other.lit() returns b {
     prove a.looks_like(b)
     if a.phase is :falling(round)
         and b.phase is :falling(other_round)
         and a.on_show_to(reader) == b.on_show_to(reader) {
-      situation_hides(a, b, reader)
+      role_hides(round, other_round, reader)
       screen_hides(round, other_round, reader, one.pace)
       if a.seating.has(reader) {
         prove a.can_show(round) and b.can_show(other_round)
@@ -363,9 +382,24 @@ proof fn light_hides(one: Game, other: Game, reader: Player) {
         prove a.pace == one.pace and b.pace == one.pace
         prove wording.screen(round, reader, a.pace) returns _
         prove wording.screen(other_round, reader, b.pace) returns _
-        prove a.situation(reader) returns _
-        prove b.situation(reader) returns _
+        prove wording.role(round, reader) returns _
+        prove wording.role(other_round, reader) returns _
       }
+    }
+  }
+}
+
+proof fn writing_hides(one: Game, other: Game, reader: Player) {
+  require one.is_settled(), other.is_settled(), one.looks_like(other), one.phase is :writing(_)
+  claim if one.advanced() returns a and other.advanced() returns b {
+    hides(one, other, a, b, reader, a.on_show_to(reader) == b.on_show_to(reader))
+  }
+
+  if one.phase is :writing(draft) and other.phase is :writing(other_draft) {
+    if draft.star is none {
+      wait_hides(one, other, draft, other_draft, reader)
+    } else {
+      light_hides(one, other, reader)
     }
   }
 }
@@ -396,11 +430,7 @@ proof fn advance_hides(one: Game, other: Game, reader: Player) {
   match one.phase {
     :gathering => {}
     :resting(_) => deal_hides(one, other, reader)
-    :writing(draft) => if draft.star is none {
-      wait_hides(one, other, reader)
-    } else {
-      light_hides(one, other, reader)
-    }
+    :writing(_) => writing_hides(one, other, reader)
     :falling(_) => fall_hides(one, other, reader)
   }
 }
