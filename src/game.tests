@@ -61,6 +61,12 @@ test "only the writer sets the clue, and may try again after a bad one" {
   expect game.say(wren, "clue second thoughts") == "Your clue is already wound."
 }
 
+test "a clue can't spell a plural that would be a right guess" {
+  (word, clue) = each(("witch", "three witches"), ("cherry", "red cherries"))
+  var game = dealt_game(word)
+  expect game.say(wren, "clue {clue}").contains("has the word in it")
+}
+
 test "the black hole reads the falling letters, while everyone else sees the disk" {
   var game = lit_game()
   expect game.heard(hal).contains("\n  ····· ·····\n10 of 10 letters left")
