@@ -40,8 +40,15 @@ spec fn is_plural(guess: [u8], word: [u8]) -> Bool {
     or (word.last() == 'y' and guess == word[..word.size - 1] + "ies")
 }
 
-// Whether the clue spells the word, forward or backward, however it's spaced or punctuated.
+// Whether the clue spells anything that would be a right guess.
 pub fn gives_away(clue: Str, word: Str) -> Bool {
+  claim result == any guess: Text { is_match(guess, word) and spells(clue, guess) }
+
+  spells(clue, word)
+}
+
+// Whether the clue has the text in it, forward or backward, however it's spaced or punctuated.
+fn spells(clue: Str, text: Str) -> Bool {
   letters = clue.lower_ascii().bytes.filter(byte => byte.is_letter())
-  letters.contains(word) or letters.reversed().contains(word)
+  letters.contains(text) or letters.reversed().contains(text)
 }
