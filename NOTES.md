@@ -27,7 +27,8 @@
   be given within five minutes.
 - A clue is printable ASCII, shown in capitals. Digits and punctuation count as letters and fall
   like them, in random order. Both sides see where the spaces are.
-- A clue can't contain the word, forward or backward, however it's spaced or punctuated.
+- A clue can't contain anything that would be a right guess, forward or backward, however it's
+  spaced or punctuated.
 - A guess ignores case, spaces, hyphens and a closing `.`, `!` or `?`, and the word with a plural
   ending counts. One that isn't a word of up to 30 letters is refused, and isn't spent.
 - A watcher who has looked but not guessed is still waiting, and can be swallowed. Until they guess,

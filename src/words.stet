@@ -30,8 +30,14 @@ pub fn parse_guess(text: Str) -> Text? {
 pub fn is_match(guess: Str, word: Str) -> Bool {
   claim result == (guess == word or is_plural(guess, word))
 
-  if guess.strip_prefix(word) is some(ending) { return ending is "" | "s" | "es" }
-  word.strip_suffix("y") is some(stem) and guess.strip_prefix(stem) is some("ies")
+  forms(word).any(form => form == guess)
+}
+
+// The word, bare and with each plural ending.
+fn forms(word: Str) -> List<Text> {
+  var all: List<Text> = [word, word + "s", word + "es"]
+  if word.strip_suffix("y") is some(stem) { all.push(stem + "ies") }
+  all
 }
 
 spec fn is_plural(guess: [u8], word: [u8]) -> Bool {
@@ -44,7 +50,7 @@ spec fn is_plural(guess: [u8], word: [u8]) -> Bool {
 pub fn gives_away(clue: Str, word: Str) -> Bool {
   claim result == any guess: Text { is_match(guess, word) and spells(clue, guess) }
 
-  spells(clue, word)
+  forms(word).any(form => spells(clue, form))
 }
 
 // Whether the clue has the text in it, forward or backward, however it's spaced or punctuated.
