@@ -180,6 +180,16 @@ test "a connection with no name is ended by QUIT, a huge line or five minutes of
   })
 }
 
+test "pressing Enter doesn't buy more time to give a name" {
+  with_server(() => {
+    _ = receive("loiterer")
+    wait(4m)
+    _ = send("loiterer", "\n")
+    wait(1m)
+    expect receive("loiterer") == "Come back when you've thought of a name.\r\n"
+  })
+}
+
 test "silent players keep their seats, and their turns run out one after another" {
   with_server(() => {
     sit_down(["wren", "hal", "ann", "bob"])
