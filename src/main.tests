@@ -190,6 +190,30 @@ test "pressing Enter doesn't buy more time to give a name" {
   })
 }
 
+table Stall      | typed: Str {
+  silence        | ""
+  blank_line     | "\n"
+  bad_name       | "a b\n"
+  taken_name     | "ann\n"
+  part_of_a_line | "?"
+}
+
+test "whatever it sends, a connection has just five minutes to sit down" (stalls: [Stall; 3]) {
+  with_server(() => {
+    sit_down(["ann"])
+    for stall in stalls {
+      _ = send("loiterer", stall.typed)
+      wait(99s)
+    }
+
+    expect not write_bytes("loiterer", "", 200ms).is_closed()
+    wait(3s)
+    reply = write_bytes("loiterer", "", 200ms)
+    expect reply.bytes() == "Come back when you've thought of a name.\r\n" and reply.is_closed()
+    expect send("ann", "WHO\n").starts_with("At the table: ann.")
+  })
+}
+
 test "silent players keep their seats, and their turns run out one after another" {
   with_server(() => {
     sit_down(["wren", "hal", "ann", "bob"])
