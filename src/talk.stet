@@ -8,9 +8,10 @@ import ./state
 import ./wording
 
 const max_line_size = 1024
+const naming_time = 5m
 
 pub const options: listener.Options = listener.Options {
-  idle_timeout: 5m,  // This is how long someone has to give a name.
+  idle_timeout: naming_time,
   shutdown_timeout: 4s,
   limits: tasks.Limits { cpu: :per_slice(10s), memory: 16 << 20 },
 }
@@ -20,7 +21,7 @@ unique type Seated { player: Player } cleanup state.leave(player)
 
 pub fn handle_connection(edit connection: listener.Connection) {
   send(edit connection, "{wording.banner}\n")
-  seated = take_seat(edit connection) else return
+  seated = tasks.limit_waits(naming_time, () => take_seat(edit connection)) else return
   connection.idle_timeout = forever  // A player may only watch. TCP keepalive drops a dead one.
   play(edit connection, seated.player)
 }
