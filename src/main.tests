@@ -59,6 +59,15 @@ test "a typo, junk or a huge line doesn't cost a player their seat" {
   })
 }
 
+test "a player still hears the table partway through a huge line" {
+  with_server(() => {
+    sit_down(["ann"])
+    _ = send("ann", "x".repeat(2000))
+    sit_down(["bob"])
+    expect receive("ann").starts_with("bob sits down.")
+  })
+}
+
 test "a shutdown says goodbye, and doesn't wait for anyone" {
   with_server(() => {
     sit_down(["ann"])
