@@ -68,6 +68,29 @@ test "a player still hears the table partway through a huge line" {
   })
 }
 
+type Padding = Int where 0 <= it <= 4000
+
+test "wherever a line is split, mail flows, and the line is answered once" (extra: Padding) {
+  with_server(() => {
+    sit_down(["ann"])
+    for size in [3, 1024, 1025, 1027, 2048, 2049, 3 + extra] {
+      line = "WHO".pad_start(size) + "\r\n"
+      for split in [extra % size, size, size + 1] {
+        expect send("ann", line[..split]) == ""
+        _ = send("bob", "bob\nQUIT\n")
+        close("bob")
+        expect receive("ann").ends_with("bob has left.\r\n")
+        expect send("ann", line[split..])
+          == if size > 1024 {
+            "That line is too long.\r\n"
+          } else {
+            "At the table: ann.\r\nWaiting for 2 more players.\r\n"
+          }
+      }
+    }
+  })
+}
+
 test "a shutdown says goodbye, and doesn't wait for anyone" {
   with_server(() => {
     sit_down(["ann"])
