@@ -54,22 +54,30 @@ fn take_seat(edit connection: listener.Connection) -> Seated? {
 }
 
 fn play(edit connection: listener.Connection, player: Player) {
+  var is_in_long_line = false
   loop {
     outbox = state.take_outbox(player)
     send(edit connection, outbox.text)
     if outbox.has_overflowed { return send(edit connection, "You fell too far behind.\n") }
 
-    line = connection.read_line_or(
+    input = connection.read_line_or(
       max_line_size,
       state.mail_signal(player),
       () => state.has_mail(player),
     ) catch :too_long {
-      connection.skip_line()
+      // It's dropped a piece at a time, since skip_line would hold up the mail until it ended.
+      connection.skip(max_line_size)
+      is_in_long_line = true
+      continue
+    }
+
+    line = input else continue
+    if replace(edit is_in_long_line, false) {
       send(edit connection, "That line is too long.\n")
       continue
     }
 
-    typed = command.parse((line else continue).utf8_lossy())
+    typed = command.parse(line.utf8_lossy())
     if typed is :quit { return send(edit connection, "Goodbye.\n") }
     state.obey(player, typed)
   }
