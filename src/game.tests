@@ -139,6 +139,12 @@ test "a refused command costs nothing, and the table doesn't hear of it" {
   expect game.say(ann, "guess Apple!") == "Right! Your 10 points are safe."
 }
 
+test "WHO doesn't tell a black hole that has missed that it has a guess" {
+  var game = lit_game()
+  _ = game.say(hal, "guess pear")
+  expect not game.say(hal, "who").contains("You have one GUESS.")
+}
+
 test "the black hole's hit swallows whoever is still waiting" {
   var game = lit_game()
   game.beats(2)
