@@ -505,6 +505,26 @@ test "whoever comes, goes or falls silent, the table moves on" (steps: List<Step
   expect is_dealt or table.game.seating.present().size < 3
 }
 
+// Whether typing these lines would make a move.
+fn Table.would_take(self, player: Player, lines: [Line]) -> Bool {
+  var tried = copy self
+  for line in lines { _ = tried.act(:types(player, line)) }
+  tried.game.phase != @game.phase
+}
+
+test "WHO offers each player just the moves that they have left" (steps: List<Step>) {
+  var table = Table { game: each(dealt_game(), lit_game()) }
+  for step in steps {
+    _ = table.take_step(step)
+    for player in table.game.seating.present() {
+      advice = table.game.say(player, "who")
+      expect advice.contains("CLUE") == table.would_take(player, [:clue])
+      expect advice.contains("LOOK") == table.would_take(player, [:look])
+      expect advice.contains("GUESS") == table.would_take(player, [:look, :wrong_guess])
+    }
+  }
+}
+
 fn Step.is_holes_guess(self) -> Bool {
   self is :types(:hal, :right_guess | :wrong_guess)
     | :hole_types(:right_guess | :wrong_guess)
