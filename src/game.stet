@@ -250,7 +250,7 @@ fn Game.write_clue(edit self, player: Player, text: Str) {
 
   :writing(draft) = @phase else return @tell(player, wording.not_writing)
   if draft.writer != player { return @tell(player, wording.not_writing) }
-  if draft.star is not none { return @tell(player, "Your clue is already wound.") }
+  if draft.star is not none { return @tell(player, wording.already_wound) }
   star = Star(text) catch fault { return @tell(player, wording.clue_fault(fault)) }
   if words.gives_away(text, draft.word) { return @tell(player, wording.clue_spells_word) }
   @phase = :writing(Draft { ..draft, star })
@@ -413,6 +413,7 @@ fn Game.situation(self, player: Player) -> Text {
   match @phase {
     :gathering => wording.gathering(min_players - @seating.present().size)
     :resting(beats) => "The next round begins in {@pace * beats}."
+    :writing(draft) if draft.writer == player and draft.star is not none => wording.already_wound
     :writing(draft) if draft.writer == player => {
       wording.assignment(draft.word, @pace * draft.beats_left)
     }

@@ -27,6 +27,8 @@ pub const help = """
     HELP, QUIT
   """
 
+const has_guess = "You have one GUESS."
+pub const already_wound = "Your clue is already wound."
 pub const not_writing = "It isn't your turn to write."
 pub const clue_spells_word = "That clue has the word in it. Try another."
 
@@ -65,18 +67,19 @@ pub table refusal(reason: Refusal) -> Str {
 
 pub fn role(round: Round, player: Player) -> Text {
   if player == round.hole {
+    guess = if round.may_guess_as_hole(player) { has_guess } else { refusal(:already_guessed) }
     return """
       You are the BLACK HOLE, and only you see the letters that fall.
-      You have one GUESS. LEAN whenever you like, to rattle the watchers.
+      {guess} LEAN whenever you like, to rattle the watchers.
       """
   }
 
-  advice = if player == round.writer {
-    "All that you can do now is hope."
-  } else if round.has_role(player) {
-    "You are a WATCHER. Hold off as long as you dare, then LOOK and GUESS."
-  } else {
-    "You sit this one out."
+  advice = match round.watchers.get(player) {
+    some(:holding) => "You are a WATCHER. Hold off as long as you dare, then LOOK and GUESS."
+    some(:looked(_)) => has_guess
+    some(:answered(_)) => refusal(:already_guessed)
+    none if player == round.writer => "All that you can do now is hope."
+    some(:gone) | none => "You sit this one out."
   }
 
   "{round.writer.name}'s star is lit, and {round.hole.name} is the black hole.\n{advice}"

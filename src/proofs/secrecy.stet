@@ -16,6 +16,7 @@ proof fn who_hides(one: Game, other: Game) {
 
 proof fn role_hides(one: Round, other: Round, reader: Player) {
   require one.looks_like(other)
+  require one.may_guess_as_hole(reader) == other.may_guess_as_hole(reader)
   claim wording.role(one, reader) == wording.role(other, reader)
 }
 
