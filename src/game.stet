@@ -101,7 +101,7 @@ pub fn Game.beat(edit self) {
   proved require @is_settled()
 
   // A panic here would end the server. All that's let off is a count that passes 2^63.
-  claim never panics except [Scores.add_round, Scores.standings, Seating.pick_hole]
+  claim never panics except [Scores.add_round, Scores.standings, seating.one_more]
   claim terminates
   claim match old @phase {
     :gathering => true

@@ -133,11 +133,14 @@ pub fn Seating.pick_hole(edit self, writer: Player) -> Player {
   is_overdue = longest.stars_waited >= overdue_laps * @seats.size
   hole = if is_overdue { longest.player } else { candidates[0].player }
   for edit seat in @seats {
-    seat.stars_waited = if seat.player == hole { 0 } else { seat.stars_waited + 1 }
+    seat.stars_waited = if seat.player == hole { 0 } else { one_more(seat.stars_waited) }
   }
 
   hole
 }
+
+// This stands apart so that `Game.beat` can let off its overflow, and no other panic in pick_hole.
+fn one_more(stars: Int) -> Int { stars + 1 }
 
 fn Seating.position(self, player: Player) -> Int {
   @seats.find_where(seat => seat.player == player) else panic("the player isn't seated")
@@ -183,4 +186,9 @@ pub proof fn has_a_third(seating: Seating, writer: Player, hole: Player) {
 
   present = seating.present()
   prove present[0] != present[1] and present[0] != present[2] and present[1] != present[2]
+}
+
+// The table waits only while too few are present, so this is what keeps it from waiting needlessly.
+pub proof fn is_present_unless_away(seating: Seating, player: Player) {
+  claim seating.present().has(player) == (seating.has(player) and not seating.is_away(player))
 }
