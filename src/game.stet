@@ -41,6 +41,7 @@ pub type Game {
   }
   // Nobody's coming, going or typing moves a player back in the line to write.
   claim every pub method except [beat] { seating.keeps_places(old @seating, @seating) }
+  claim every pub method { @gives_no_move_back(old self) }
   // Points change only as a round ends. `settle` says by how much.
   claim every pub method {
     (old @phase is :falling(_) and @phase is not :falling(_)) or @keeps_scores_of(old self)
@@ -91,6 +92,10 @@ pub fn Game.leave(edit self, player: Player) {
 
 pub fn Game.obey(edit self, player: Player, command: Command) {
   proved require @is_settled()
+
+  // A look or a guess that earns anything is spent.
+  claim @look_by(player, :types(player, command)) is none
+  claim if command is :guess(text) { @verdict(player, text) is none }
 
   @wake(player)
   @carry_out(player, command)

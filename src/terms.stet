@@ -43,6 +43,19 @@ spec fn Game.is_in_phase_of(self, before: Game) -> Bool {
   }
 }
 
+// While a round lasts, nobody regains a look or a guess.
+spec fn Game.gives_no_move_back(self, before: Game) -> Bool {
+  (:falling(round), :falling(earlier)) = (@phase, before.phase) else return true
+  every player: Player {
+    (earlier.may_guess_as_hole(player) or not round.may_guess_as_hole(player))
+      and match round.watchers.get(player) {
+        some(:holding) => earlier.watchers.get(player) is some(:holding)
+        some(:looked(_)) => earlier.watchers.get(player) is some(:holding) | some(:looked(_))
+        else => true
+      }
+  }
+}
+
 // A game starts with no points, and they last until it ends or the table empties.
 spec fn Game.keeps_scores_of(self, before: Game) -> Bool {
   identical(@scores, before.scores) or match @scores {
