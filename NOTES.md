@@ -8,6 +8,20 @@
   best play is to read the whole clue at once and sit on the answer.
 - **When does the black hole lean closer?** We let it lean whenever it likes, as a bluff, and show
   its wrong guess by the very same line.
+- **Should the table hear that the black hole has left?** SPEC.md makes the lean its only public
+  signal. We announce its drop like anyone's, so watchers can then hold off with no risk. The
+  alternative is to keep that quiet until the round ends.
+- **Can everyone who reaches the port be trusted?** We take it that they can. One person can look
+  under one name and guess for 100 under another, hold all the seats, or flood every screen by
+  coming and going. The alternative is a password for the table, or limits for each address.
+- **Should a player be able to take over their own seat?** If a connection dies without closing, its
+  name, and so its points, stay taken until TCP gives up on it. Letting a newcomer claim the name
+  would let anyone throw a player out, unless each was given a code.
+- **Must the words be safe from a determined cheat?** They come from a fixed list with no repeats,
+  so the last of a deck can be worked out. Their generator gets a secret seed at each start, but
+  isn't a cryptographic one. The alternative is to draw each from the system, and allow repeats.
+- **Should an irregular plural count?** We go by endings, so SNOWMANS is right and SNOWMEN is wrong,
+  as are CACTI, OASES and OCTOPI. The alternative is to list the plurals in words.txt.
 
 ## Rules that must always hold
 1. Every letter of the clue is in the star or in the hole, in its proper place, and never in both.
@@ -24,7 +38,7 @@
 
 ## Other rules that a player would notice
 - A server has one table. A name is 1 to 16 ASCII letters or digits, shown in lower case, and has to
-  be given within five minutes.
+  be given within five minutes of connecting.
 - A clue is printable ASCII, shown in capitals. Digits and punctuation count as letters and fall
   like them, in random order. Both sides see where the spaces are.
 - A clue can't contain anything that would be a right guess, forward or backward, however it's
