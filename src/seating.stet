@@ -82,8 +82,8 @@ pub fn Seating.set_away(edit self, player: Player, is_away: Bool) {
   @seats[@position(player)].is_away = is_away
 }
 
-// They keep their place until `end_turn`, so a round that's called off doesn't cost them their
-// turn.
+// The first present player in line. They stay there until `end_turn`, so a round that's called off
+// doesn't cost them their turn.
 pub fn Seating.next_writer(self) -> Player {
   claim @seats.find_where(seat => not seat.is_away) is some(at) and result == @seats[at].player
 
