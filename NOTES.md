@@ -1,25 +1,9 @@
 # Notes
 
 ## Open questions
-- **Does playing a round earn its text once it's over?** SPEC.md says that nobody is sent text they
-  haven't earned, and doesn't mention a reveal. We take it that it does: a finished round's word,
-  clue and guesses go to those who played it, and to nobody else.
-- **Is "holding off" measured to the LOOK or to the guess?** We measure to the LOOK. Otherwise the
-  best play is to read the whole clue at once and sit on the answer.
-- **When does the black hole lean closer?** We let it lean whenever it likes, as a bluff, and show
-  its wrong guess by the very same line.
 - **Should the table hear that the black hole has left?** SPEC.md makes the lean its only public
   signal. We announce its drop like anyone's, so watchers can then hold off with no risk. The
   alternative is to keep that quiet until the round ends.
-- **Can everyone who reaches the port be trusted?** We take it that they can. One person can look
-  under one name and guess for 100 under another, hold all the seats, or flood every screen by
-  coming and going. The alternative is a password for the table, or limits for each address.
-- **Should a player be able to take over their own seat?** If a connection dies without closing, its
-  name, and so its points, stay taken until TCP gives up on it. Letting a newcomer claim the name
-  would let anyone throw a player out, unless each was given a code.
-- **Must the words be safe from a determined cheat?** They come from a fixed list with no repeats,
-  so the last of a deck can be worked out. Their generator gets a secret seed at each start, but
-  isn't a cryptographic one. The alternative is to draw each from the system, and allow repeats.
 - **Should an irregular plural count?** We go by endings, so SNOWMANS is right and SNOWMEN is wrong,
   as are CACTI, OASES and OCTOPI. The alternative is to list the plurals in words.txt.
 
@@ -27,10 +11,11 @@
 1. Every letter of the clue is in the star or in the hole, in its proper place, and never in both.
 2. Nobody is sent text they haven't earned. While a round lasts, only the writer is sent the word,
    only the black hole is sent fallen letters, and a watcher is sent just what the star had left
-   when they looked.
+   when they looked. A finished round's word, clue and guesses go to those who played it, and to
+   nobody else.
 3. A watcher gets one look and then one guess. The black hole gets one guess.
-4. Holding off for another letter always pays more, and the writer scores what the boldest
-   successful watcher does.
+4. Holding off for another letter always pays more. It's measured to the LOOK, and not to the guess.
+   The writer scores what the boldest successful watcher does.
 5. If the black hole gets the word, nobody who was still waiting scores, and nobody who had already
    answered loses anything. If it misses, the table can't tell that from a lean.
 6. A dropped, silent or slow connection never stalls the table.
@@ -39,6 +24,10 @@
 ## Other rules that a player would notice
 - A server has one table. A name is 1 to 16 ASCII letters or digits, shown in lower case, and has to
   be given within five minutes of connecting.
+- Everyone who reaches the port is trusted, as at a party. Nothing stops one person from holding
+  several seats, or from coming and going as often as they like.
+- A name can't be taken from a connection that still holds it. If that died without closing, the
+  name stays taken until TCP gives up on it.
 - A clue is printable ASCII, shown in capitals. Digits and punctuation count as letters and fall
   like them, in random order. Both sides see where the spaces are.
 - A clue can't contain anything that would be a right guess, forward or backward, however it's
@@ -49,7 +38,8 @@
   they get a line for each letter in place of the picture, so that what they read stays on screen.
 - The table is told who looks and who answers. Only the guesser is told if they were right, until
   the round ends.
-- The table hears of one lean for each letter at most, counting the black hole's miss.
+- The black hole may lean whenever it likes, as a bluff, and its miss is shown by the same line. The
+  table hears of one lean for each letter at most, counting that miss.
 - Someone who joins after the star is lit, or drops and comes back, sits out that round, and joins
   the back of the line to write.
 - The black hole is whoever is next in line to write. But once a player has gone two laps of the
@@ -61,6 +51,8 @@
 - A writer goes to the back of the line when their star is lit or their time runs out. If the round
   is called off because others left, they keep their place, and get a new word.
 - A writer who runs out of time gets no roles until they send any line.
-- There are 15 seconds between rounds. No word repeats until all have been dealt.
+- There are 15 seconds between rounds.
+- No word repeats until all have been dealt. The deck needn't be safe from a determined cheat, who
+  could count it or work out its shuffle.
 - A player who is 256 KB behind, or has blocked the server's writes for a minute, is disconnected.
 - A line of over 1,024 bytes is refused. Before a name has been given, it ends the connection.
