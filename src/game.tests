@@ -205,6 +205,77 @@ test "the round goes on without its writer or its black hole, and nobody inherit
   expect game.say(ann, "guess apple") == "Right! Your 55 points are safe."
 }
 
+// ann, bob, cat and dan sat down in that order. ann's star is lit, and bob is the black hole.
+fn anns_round() -> Game {
+  var game = Game(3s, seed: 1)
+  for name in ["ann", "bob", "cat", "dan"] { _ = game.join(name) }
+  game.beats(rest_beats)
+  game.phase = :writing(Draft { writer: game.seated("ann"), word: "apple" })
+  _ = game.say(game.seated("ann"), "clue cider fruit")
+  game.beat()
+  game.mail.clear()
+  game
+}
+
+fn Game.seated(self, name: Str) -> Player {
+  @seating.everyone().first_where(player => player.name == name) else panic("they aren't seated")
+}
+
+test "the table hears that the black hole has left only after the reveal" {
+  var game = anns_round(), silent = anns_round()
+  cat = game.seated("cat")
+  game.beat()
+  game.leave(game.seated("bob"))
+  game.beats(2)
+  var asked = copy game
+  expect asked.say(cat, "who").starts_with("At the table: bob, cat, dan, ann.\n")
+  game.beats(12)
+  silent.beats(15)
+  scores = "Scores: ann 0, bob 0, cat 0, dan 0."
+  for player in game.seating.everyone() {
+    (until_scores, _) = silent.heard(player).cut_text(scores)
+    expect game.heard(player)
+      == "{until_scores}bob has left.\n{scores}\nThe next round begins in 15s."
+  }
+
+  game.beats(rest_beats)
+  expect game.heard(cat).contains("You are the WRITER.")
+}
+
+test "a black hole that drops, comes back and drops again is announced once, at the end" {
+  var game = anns_round()
+  game.leave(game.seated("bob"))
+  again = game.join("bob")
+  game.leave(again)
+  expect game.mail.all(mail => mail.to == again)
+  game.beats(15)
+  for player in game.seating.everyone() { expect game.heard(player).count("bob has left.") == 1 }
+}
+
+test "everyone else's coming and going is announced while the black hole's is kept quiet" {
+  var game = anns_round()
+  game.leave(game.seated("bob"))
+  eve = game.join("eve")
+  for name in ["ann", "cat", "dan"] { expect game.heard(game.seated(name)) == "eve sits down." }
+  expect game.heard(eve).contains("\nAt the table: bob, cat, dan, ann, eve.\n")
+  game.leave(game.seated("dan"))
+  for name in ["ann", "cat", "eve"] { expect game.heard(game.seated(name)) == "dan has left." }
+}
+
+test "a black hole that has left isn't counted once the round is over" {
+  var game = anns_round()
+  for name in ["bob", "dan"] { game.leave(game.seated(name)) }
+  game.beats(5)
+  cat = game.seated("cat")
+  _ = game.say(cat, "look")
+  expect game.say(cat, "guess apple").ends_with("""
+        +0  dan left
+    bob has left.
+    Scores: ann 55, cat 55, bob 0, dan 0.
+    Waiting for 1 more player.
+    """)
+}
+
 // Plays the round that has been dealt, in which `winner` answers halfway, if their role allows.
 fn Game.play_round(edit self, winner: Player) {
   :writing(draft) = copy @phase else panic("nothing was dealt")

@@ -113,11 +113,17 @@ fn await_text(connection: Str, text: Str) -> Text {
   panic("the text never came")
 }
 
+// Reads on until a writer is dealt their word, and returns it.
+fn await_word(connection: Str) -> Text {
+  (_, rest) = await_text(connection, "The secret word is ").cut_text("The secret word is ")
+  (word, _) = (rest else "").cut('.')
+  word
+}
+
 // Seats wren (the writer), hal (the black hole), ann and bob, lights a star, and returns its word.
 fn light_a_star() -> Text {
   sit_down(["wren", "hal", "ann", "bob"])
-  (_, rest) = await_text("wren", "The secret word is ").cut_text("The secret word is ")
-  (word, _) = (rest else "").cut('.')
+  word = await_word("wren")
   _ = send("wren", "CLUE 01234 56789\n")
   _ = await_text("ann", "You are a WATCHER.")
   word
@@ -177,8 +183,7 @@ test "each connection is sent only its own secrets" {
   with_server(() => {
     sit_down(["wren", "hal", "ann", "bob"])
     _ = receive("nameless")
-    (_, rest) = await_text("wren", "The secret word is ").cut_text("The secret word is ")
-    (word, _) = (rest else "").cut('.')
+    word = await_word("wren")
     _ = send("wren", "CLUE $$$$$ $$$$$\n")
     inside = await_text("hal", "6 of 10 letters left")
     expect inside.count("$") == 1 + 2 + 3 + 4
@@ -196,6 +201,33 @@ test "each connection is sent only its own secrets" {
     outside = await_text("hal", "Scores:")
     expect not outside.contains("$") and not outside.contains(word)
     expect receive("nameless") == ""
+  })
+}
+
+test "a black hole that quits and comes back sits out, unannounced, at the back of the line" {
+  with_server(() => {
+    sit_down(["ann", "bob", "cat", "dan"])
+    word = await_word("ann")
+    _ = send("ann", "CLUE $$$$$ $$$$$\n")
+    _ = await_text("bob", "9 of 10 letters left")
+    expect send("bob", "QUIT\n") == "Goodbye.\r\n"
+    close("bob")
+    wait(3s)
+    welcome = send("bob", "bob\n")
+    expect welcome.contains("At the table: bob, cat, dan, ann.")
+    expect welcome.ends_with("You sit this one out.\r\n")
+    expect send("bob", "GUESS {word}\n") == "You aren't one of this round's watchers.\r\n"
+    asked = send("cat", "WHO\n")
+    expect asked.contains("At the table: bob, cat, dan, ann.")
+    outside = await_text("bob", "Scores:")
+    expect outside.contains("█") and not outside.contains("$") and not outside.contains(word)
+    for name in ["ann", "cat", "dan"] {
+      heard = (if name == "cat" { asked } else { "" }) + receive(name)
+      expect not heard.contains("bob has left.") and not heard.contains("bob sits down.")
+    }
+
+    expect send("cat", "WHO\n").starts_with("At the table: cat, dan, ann, bob.")
+    _ = await_text("cat", "You are the WRITER.")
   })
 }
 
