@@ -718,3 +718,131 @@ test "those who tie for the most points share the win" {
 
   expect game.heard(hal).contains("=== Game over: ann and wren share the win! ===")
 }
+
+// A star whose black hole is hal at the front of the line, bob behind two who are away, or ann, who
+// is overdue, behind one who isn't.
+fn lit_games() -> List<Game> {
+  var behind_sleepers = dealt_game(), overdue = dealt_game()
+  for name in ["cy", "dee"] { _ = behind_sleepers.join(name) }
+  for player in [hal, ann] { behind_sleepers.seating.set_away(player, true) }
+  _ = overdue.join("cy")
+  for turn in 0..10 { _ = overdue.seating.pick_hole([wren, hal][turn % 2]) }
+  var games: List<Game> = [dealt_game(), behind_sleepers, overdue]
+  for edit game in games {
+    game.obey(wren, :clue("01234 56789"))
+    game.beat()
+    game.mail.clear()
+  }
+
+  games
+}
+
+expect lit_games().map(game => if game.phase is :falling(round) { round.hole.name } else { "" })
+  == ["hal", "bob", "ann"]
+
+// Ids depend on how many have come and gone, so this goes by name.
+fn texts_for(name: Str, mail: [Mail]) -> List<Text> {
+  mail.filter(item => item.to.name == name).map(item => item.text)
+}
+
+fn Act.is_by(self, name: Str) -> Bool {
+  match self {
+    :beat => false
+    :joins(newcomer) => newcomer.name == name
+    :leaves(player) | :types(player, _) => player.name == name
+  }
+}
+
+// What's done under the black hole's name, just before a step that the whole table takes.
+type Stir = nothing | comes_or_goes | stand_in_types(Line)
+
+// At one table the black hole sits silent. At the other it comes and goes, and whoever has taken
+// its name types anything.
+test "until the round ends, the others are sent the same whatever becomes of the black hole" (
+  steps: List<(Stir, Step)>,
+) {
+  var silent = Table { game: lit_games()[each(0..3)] }
+  var restless = copy silent
+  :falling(round) = copy silent.game.phase else panic("no star is lit")
+  hole = round.hole
+  name = Name.from_name(hole.name) else panic("no step can name the black hole")
+  for (stir, step) in steps + [(Stir.nothing, Step.until_dealt)] {
+    stirred = match stir {
+      :comes_or_goes => restless.take_step(:comes_or_goes(name))
+      :stand_in_types(line) if not restless.game.seating.has(hole) =>
+        restless.take_step(:types(name, line))
+      :stand_in_types(_) | :nothing => []
+    }
+
+    expect stirred.all(item => item.to.name == hole.name)
+
+    // Everyone who might ask is shown the line as it would have stood.
+    line = silent.game.seating.everyone().map(player => player.name).join(", ")
+    for player in restless.game.seating.present() {
+      expect restless.game.say(player, "who").lines()[0].replace(" (away)", "")
+        == "At the table: {line}."
+    }
+
+    acts = silent.game.acts_for(step)
+    if acts.any(act => act.is_by(hole.name)) { continue }
+    for at, act in restless.game.acts_for(step) {
+      expected = silent.act(acts[at])
+      seen = restless.act(act)
+      if silent.game.phase is not :falling(_) {
+        return expect_same_ending(restless.game, hole, seen, expected)
+      }
+
+      expect restless.game.phase == silent.game.phase
+      for reader in silent.game.seating.everyone().filter(player => player != hole) {
+        expect texts_for(reader.name, seen) == texts_for(reader.name, expected)
+      }
+    }
+  }
+
+  panic("the round never ended")
+}
+
+// The mail is the same up to the scores, but for one last line if the black hole's name is free.
+// From then on, WHO lists just those who are seated.
+fn expect_same_ending(game: Game, hole: Player, seen: [Mail], expected: [Mail]) {
+  names = game.seating.everyone().map(player => player.name)
+  news = if names.has(hole.name) { "" } else { "{hole.name} has left.\n" }
+  expect game.who_is_here().lines()[0].replace(" (away)", "") == "At the table: {names.join(", ")}."
+  for name in names {
+    (heard, rest) = texts_for(name, seen).join("\n").cut_text("Scores: ")
+    expect rest is some(after) and not after.contains("has left.")
+    if name == hole.name {
+      expect not heard.contains("{name} has left.")
+      expect heard.contains("The word was") == game.seating.has(hole)
+    } else {
+      expect heard == texts_for(name, expected).join("\n").cut_text("Scores: ").0 + news
+    }
+  }
+}
+
+// Each player keeps a list of who is there, from the one that they're given and from the news.
+test "over whole games, the news of who comes and goes adds up to what WHO says" (turns: Turns) {
+  var table = Table { game: Game(3s, seed: 1) }, lists = Map<Player, List<Text>>()
+  for step in [turns, turns, turns].flat_map(lap => steps_of(lap)) {
+    for act in table.game.acts_for(step) {
+      for item in table.act(act) {
+        if item.text.strip_suffix(" sits down.") is some(name) {
+          lists[item.to].push(name)
+        } else if item.text.strip_suffix(" has left.") is some(name) {
+          expect lists[item.to].has(name)
+          lists[item.to].retain(listed => listed != name)
+        } else if item.text.starts_with("At the table: ") and not lists.has(item.to) {
+          lists[item.to] = names_in(item.text)
+        }
+      }
+
+      listed = names_in(table.game.who_is_here()).sorted()
+      for player in table.game.seating.everyone() { expect lists[player].sorted() == listed }
+    }
+  }
+}
+
+fn names_in(who: Str) -> List<Text> {
+  list = who.lines()[0].trim_prefix("At the table: ").trim_suffix(".").replace(" (away)", "")
+  list.split_text(", ").map(name => Text(name))
+}
