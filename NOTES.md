@@ -1,9 +1,6 @@
 # Notes
 
 ## Open questions
-- **Should the table hear that the black hole has left?** SPEC.md makes the lean its only public
-  signal. We announce its drop like anyone's, so watchers can then hold off with no risk. The
-  alternative is to keep that quiet until the round ends.
 - **Should an irregular plural count?** We go by endings, so SNOWMANS is right and SNOWMEN is wrong,
   as are CACTI, OASES and OCTOPI. The alternative is to list the plurals in words.txt.
 
@@ -20,6 +17,9 @@
    answered loses anything. If it misses, the table can't tell that from a lean.
 6. A dropped, silent or slow connection never stalls the table.
 7. Roles rotate: everyone who stays gets their turn to write and to be the black hole.
+8. Until a round ends, the other players are sent the same whether the black hole has left, has left
+   and come back, or is sitting silent. Its name and seat are still free at once, so someone with a
+   second connection can find out, and a full table has room for one more.
 
 ## Other rules that a player would notice
 - A server has one table. A name is 1 to 16 ASCII letters or digits, shown in lower case, and has to
@@ -42,6 +42,12 @@
   table hears of one lean for each letter at most, counting that miss.
 - Someone who joins after the star is lit, or drops and comes back, sits out that round, and joins
   the back of the line to write.
+- From the lighting of the star until the round ends, nobody is told of any coming or going under
+  the black hole's name. WHO and a newcomer's list show that name once, where it stood. Whoever sits
+  down under it is a latecomer, and is in line to write from that moment. All other coming and going
+  is announced at once.
+- If nobody is seated under the black hole's name when the round ends, everyone is told once that it
+  has left, after the reveal and before the scores or the game's result.
 - The black hole is whoever is next in line to write. But once a player has gone two laps of the
   table without that role, as when the one before them never writes, it goes to whoever has waited
   longest. They keep their place in the line to write.

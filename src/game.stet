@@ -32,6 +32,7 @@ pub type Game {
   seating: Seating = Seating(),
   scores: Scores? = none,  // none between games
   phase: Phase = :gathering,
+  ahead_of_hole: List<Player> = [],  // in the line, as the latest star began to fall
   mail: List<Mail> = [],
 }
   claim every pub method { @is_settled() }
@@ -66,13 +67,15 @@ pub fn Game.join(edit self, name: Str) -> Player fails JoinRefusal {
   claim if succeeds {
     @has_sent(old self, reader => if reader == result {
       [wording.welcome(name), @who_is_here(), @situation(reader)]
+    } else if @is_kept_quiet(name) {
+      []
     } else {
       ["{name} sits down."] + if old @phase is :gathering { [@situation(reader)] } else { [] }
     })
   }
 
   player = @seating.join(name)
-  @tell_apart(player, wording.welcome(name), "{name} sits down.")
+  @greet(player)
   @tell(player, @who_is_here())
   if @phase is :gathering { @rest() } else { @tell(player, @situation(player)) }
   player
@@ -125,12 +128,31 @@ pub fn Game.beat(edit self) {
   @settle()
 }
 
+fn Game.greet(edit self, player: Player) {
+  claim @sends(old self, reader => if reader == player {
+    [wording.welcome(player.name)]
+  } else if @is_kept_quiet(player.name) {
+    []
+  } else {
+    ["{player.name} sits down."]
+  })
+
+  if @is_kept_quiet(player.name) { return @tell(player, wording.welcome(player.name)) }
+  @tell_apart(player, wording.welcome(player.name), "{player.name} sits down.")
+}
+
 fn Game.unseat(edit self, player: Player) {
   claim if (old self).is_sound() { @is_sound() }
 
   @seating.leave(player)
   if edit @phase is :falling(round) { round.leave(player) }
-  @tell_everyone("{player.name} has left.")
+  if not @is_kept_quiet(player.name) { @tell_everyone(wording.departure(player)) }
+}
+
+// Until its round ends, nobody hears of any coming or going under the black hole's name. Watchers
+// who knew that it had left could hold off with no risk.
+fn Game.is_kept_quiet(self, name: Str) -> Bool {
+  @phase is :falling(round) and round.hole.name == name
 }
 
 fn Game.wake(edit self, player: Player) {
@@ -291,6 +313,9 @@ fn Game.light(edit self, draft: Draft, star: Star) {
   prove not round.is_over()
   prove every watcher, _ in round.watchers { @seating.has(watcher) }
   @phase = :falling(round)
+
+  // The writer is about to go to the back.
+  @ahead_of_hole = @seating.ahead_of(hole).filter(player => player != draft.writer)
   @tell_roles(round)
 }
 
@@ -380,6 +405,7 @@ fn Game.finish(edit self, round: Round) {
 
   payouts = round.payouts()
   @tell_ending(round)
+  @tell_if_gone(round.hole)
   @score(payouts)
 }
 
@@ -388,6 +414,10 @@ fn Game.tell_ending(edit self, round: Round) {
   claim every reader in @seating.everyone() { wording.ending(round, reader) returns _ }
 
   @mail.append(to_each(@seating.everyone(), player => wording.ending(round, player)))
+}
+
+fn Game.tell_if_gone(edit self, hole: Player) {
+  if not @seating.has_name(hole.name) { @tell_everyone(wording.departure(hole)) }
 }
 
 fn Game.score(edit self, payouts: [(Player, Int)]) {
@@ -404,9 +434,11 @@ fn Game.score(edit self, payouts: [(Player, Int)]) {
 }
 
 fn Game.who_is_here(self) -> Text {
-  names = @seating.everyone().map(player => {
-    if @seating.is_away(player) { "{player.name} (away)" } else { player.name }
-  })
+  names = if @phase is :falling(round) {
+    @seating.labels_around(round.hole, @ahead_of_hole)
+  } else {
+    @seating.labels()
+  }
 
   var text = "At the table: {names.join(", ")}."
   if @scores is some(scores) and scores.played > 0 { text.add("\n{wording.standings(scores)}") }

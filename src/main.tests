@@ -193,7 +193,6 @@ test "each connection is sent only its own secrets" {
 
     // Whoever takes the black hole's name gets neither its letters nor the reveal.
     close("hal")
-    _ = await_text("wren", "hal has left.")
     sit_down(["hal"])
     close("ann")
     expect send("bob", "LOOK\n").count("$") == 6

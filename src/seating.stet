@@ -37,7 +37,7 @@ pub fn Seating.join(edit self, name: Str) -> Player fails JoinRefusal {
       and @seats == old @seats + [Seat { player: result }]
   }
 
-  if @seats.any(seat => seat.player.name == name) { fail :name_taken }
+  if @has_name(name) { fail :name_taken }
   if @seats.size >= max_players { fail :table_full }
   player = Player { id: @next_id, name }
   @next_id += 1
@@ -59,6 +59,8 @@ pub fn Seating.leave(edit self, player: Player) {
 
 pub fn Seating.has(self, player: Player) -> Bool { @seats.any(seat => seat.player == player) }
 
+pub fn Seating.has_name(self, name: Str) -> Bool { @seats.any(seat => seat.player.name == name) }
+
 pub fn Seating.everyone(self) -> List<Player> {
   claim every player in result { result.count_of(player) == 1 }
   claim every player: Player { result.has(player) == @has(player) }
@@ -71,6 +73,28 @@ pub fn Seating.present(self) -> List<Player> {
   claim every player in result { result.count_of(player) == 1 }
 
   @seats.filter(seat => not seat.is_away).map(seat => seat.player)
+}
+
+pub fn Seating.ahead_of(self, player: Player) -> List<Player> {
+  proved require @has(player)
+  claim never panics
+
+  @seats[..@position(player)].map(seat => seat.player)
+}
+
+// The line, as WHO lists it.
+pub fn Seating.labels(self) -> List<Text> { @seats.map(seat => seat.label()) }
+
+// The same, with the black hole just behind those who were `ahead` of it, whoever has its name now.
+pub fn Seating.labels_around(self, hole: Player, ahead: [Player]) -> List<Text> {
+  others = @seats.filter(seat => seat.player.name != hole.name)
+  front = others.filter(seat => ahead.has(seat.player)).map(seat => seat.label())
+  back = others.filter(seat => not ahead.has(seat.player)).map(seat => seat.label())
+  front + [hole.name] + back
+}
+
+fn Seat.label(self) -> Text {
+  if @is_away { "{@player.name} (away)" } else { @player.name }
 }
 
 pub fn Seating.is_away(self, player: Player) -> Bool { @seats[@position(player)].is_away }

@@ -62,6 +62,7 @@ spec fn Game.sent_same(self, other: Game, reader: Player) -> Bool {
 spec fn Game.looks_like(self, other: Game) -> Bool {
   @pace == other.pace
     and identical(@seating, other.seating)
+    and @ahead_of_hole == other.ahead_of_hole
     and identical(@scores, other.scores)
     and match (@phase, other.phase) {
       (:gathering, :gathering) => true

@@ -34,6 +34,8 @@ pub const clue_spells_word = "That clue has the word in it. Try another."
 
 pub fn welcome(name: Str) -> Text { "Welcome, {name}.\n\n{help}\n" }
 
+pub fn departure(player: Player) -> Text { "{player.name} has left." }
+
 pub fn gathering(missing: Int) -> Text {
   "Waiting for {missing.with_noun("more player", "more players")}."
 }

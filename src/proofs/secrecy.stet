@@ -10,7 +10,7 @@ proof fn situation_hides(one: Game, other: Game, reader: Player) {
 }
 
 proof fn who_hides(one: Game, other: Game) {
-  require identical(one.seating, other.seating), identical(one.scores, other.scores)
+  require one.looks_like(other)
   claim one.who_is_here() == other.who_is_here()
 }
 
@@ -53,6 +53,7 @@ proof fn score_hides(one: Game, other: Game, payouts: [(Player, Int)], reader: P
 
 fn Game.told_ending(take self, round: Round) -> Game {
   @tell_ending(round)
+  @tell_if_gone(round.hole)
   self
 }
 
