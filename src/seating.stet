@@ -29,6 +29,7 @@ pub fn Seating.new() -> Seating { Seating {} }
 pub fn Seating.join(edit self, name: Str) -> Player fails JoinRefusal {
   claim succeeds == old (@seats.size < max_players and @seats.all(seat => seat.player.name != name))
   claim if fails { identical(self, old self) }
+  claim @differs_only_in(name, old self)
 
   // A newcomer goes to the back, with an id that nobody has had.
   claim if succeeds {
@@ -47,6 +48,7 @@ pub fn Seating.join(edit self, name: Str) -> Player fails JoinRefusal {
 
 pub fn Seating.leave(edit self, player: Player) {
   claim @seats == (old @seats).filter(seat => seat.player != player)
+  claim @differs_only_in(player.name, old self)
 
   spec before = @seats
   @seats.retain(seat => seat.player != player)
@@ -87,10 +89,14 @@ pub fn Seating.labels(self) -> List<Text> { @seats.map(seat => seat.label()) }
 
 // The same, with the black hole just behind those who were `ahead` of it, whoever has its name now.
 pub fn Seating.labels_around(self, hole: Player, ahead: [Player]) -> List<Text> {
-  others = @seats.filter(seat => seat.player.name != hole.name)
+  others = @seats_except(hole.name)
   front = others.filter(seat => ahead.has(seat.player)).map(seat => seat.label())
   back = others.filter(seat => not ahead.has(seat.player)).map(seat => seat.label())
   front + [hole.name] + back
+}
+
+fn Seating.seats_except(self, name: Str) -> List<Seat> {
+  @seats.filter(seat => seat.player.name != name)
 }
 
 fn Seat.label(self) -> Text {
@@ -184,6 +190,10 @@ pub spec fn Seating.has_sent_back(self, before: Seating, player: Player) -> Bool
   before.has(player) and @everyone() == before.everyone().without(before.place(player)) + [player]
 }
 
+pub spec fn Seating.differs_only_in(self, name: Str, other: Seating) -> Bool {
+  @seats_except(name) == other.seats_except(name)
+}
+
 pub spec fn keeps_places(before: Seating, after: Seating) -> Bool {
   every seat in before.seats {
     if after.has(seat.player) { after.place(seat.player) <= before.place(seat.player) }
@@ -201,6 +211,11 @@ spec fn keeps_waits(before: Seating, after: Seating) -> Bool {
   is_kept and every stars: Size {
     stars == 0 or after.waited_at_least(stars) <= before.waited_at_least(stars)
   }
+}
+
+pub proof fn labels_hide_the_hole(one: Seating, other: Seating, hole: Player, ahead: [Player]) {
+  require one.differs_only_in(hole.name, other)
+  claim one.labels_around(hole, ahead) == other.labels_around(hole, ahead)
 }
 
 // So a round always starts with a watcher.

@@ -168,3 +168,27 @@ pub proof fn miss_looks_like_lean(game: Game, hole: Player, guess: Text, reader:
   miss_hides(awake, hole, guess, reader)
   settle_hides(awake.carried_out(hole, :guess(guess)), awake.carried_out(hole, :lean), reader)
 }
+
+// When the black hole leaves, or a latecomer comes or goes under its name, nobody else is sent
+// anything, and the round, the scores and what WHO says all stay as they were.
+pub proof fn hole_comes_and_goes_unseen(game: Game, round: Round, event: Event, reader: Player) {
+  require game.is_settled(), game.phase is :falling(lit) and identical(lit, round)
+  require reader.name != round.hole.name
+  require match event {
+    :joins(name) => name == round.hole.name
+    :leaves(player) => player.name == round.hole.name and not round.watchers.has(player)
+    :types(_, _) | :beat => false
+  }
+
+  claim if game.after(event) returns later {
+    later.sent_same(game, reader)
+      and identical(later, Game { ..game, seating: later.seating, mail: later.mail })
+  }
+
+  claim if game.after(event) returns later { later.who_is_here() == game.who_is_here() }
+
+  if game.after(event) returns later {
+    prove later.seating.differs_only_in(round.hole.name, game.seating)
+    seating.labels_hide_the_hole(later.seating, game.seating, round.hole, game.ahead_of_hole)
+  }
+}
