@@ -302,6 +302,28 @@ test "four players play eight rounds, the best one wins, and the next game start
   expect not game.say(hal, "who").contains("Scores")
 }
 
+test "in a game's last round, the black hole's leaving is announced before the result" {
+  var game = dealt_game()
+  for _ in 0..7 { game.play_round(ann) }
+  game.obey(bob, :clue("0123456789"))
+  game.beat()
+  game.leave(wren)
+  game.beats(15)
+  heard = game.heard(hal)
+  expect heard.count("wren has left.") == 1
+  expect heard.contains("waited too long\nwren has left.\n\n=== Game over: ")
+}
+
+test "the black hole's name is announced at once before its star is lit, and after its round" {
+  var game = dealt_game()
+  _ = game.say(wren, "clue cider fruit")
+  if each(true, false) { game.beats(1 + 15) }
+  game.mail.clear()
+  game.leave(hal)
+  _ = game.join("hal")
+  expect game.heard(ann) == "hal has left.\nhal sits down."
+}
+
 test "a player who drops keeps their points, unless the table empties" {
   var game = dealt_game()
   game.play_round(ann)

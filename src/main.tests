@@ -158,6 +158,20 @@ test "a watcher who races the black hole is either safe or swallowed, and is tol
   })
 }
 
+test "a black hole that quits as the round ends is announced once, and never before the reveal" {
+  with_server(() => {
+    word = light_a_star()
+    close("bob")
+    _ = send("ann", "LOOK\n")
+    _ = simulate(only: [], () => tasks.map(["ann", "hal"], name => {
+      send(name, if name == "hal" { "QUIT\n" } else { "GUESS {word}\n" })
+    }))
+
+    (before, after) = receive("wren").cut_text("The word was")
+    expect not before.contains("hal has left.") and after?.count("hal has left.") == 1
+  })
+}
+
 test "the writer's dropped connection passes the turn on" {
   with_server(() => {
     sit_down(["wren", "hal", "ann", "bob"])

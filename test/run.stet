@@ -1,4 +1,5 @@
 // Plays a round on the built server over real sockets, with a full table and the longest clue.
+// The black hole quits partway through, and someone else takes its seat.
 import exec
 import net
 import settings
@@ -39,13 +40,23 @@ fn play_round(port: net.Port) {
   word = players[0].read_until(".")
   players[0].say("CLUE {clue}")
   _ = players[1].read_until("39 of 40 letters left")
-  for watcher in players[2..] { watcher.say("LOOK\r\nGUESS {word}") }
-  for edit watcher in players[2..] {
-    if watcher.read_until("Right!").contains(word) { panic("a watcher was sent the word") }
+  players[1].say("QUIT")
+  while players[1].socket.next() is not none {}
+  _ = players.remove(1)
+  names = List.filled_by(table_size, i => "player{(i + 1) % table_size}").join(", ")
+  _late = join(port, "late", "At the table: {names}, late.")
+
+  for watcher in players[1..] { watcher.say("LOOK\r\nGUESS {word}") }
+  for edit watcher in players[1..] {
+    heard = watcher.read_until("Right!")
+    if heard.contains(word) { panic("a watcher was sent the word") }
+    if heard.contains("has left.") { panic("a watcher was told that the black hole had left") }
   }
 
   for edit player in players {
-    _ = player.read_until("The word was {word}, and the clue was: {clue}")
+    heard = player.read_until("The word was {word}, and the clue was: {clue}")
+    if heard.contains("has left.") { panic("the black hole's leaving was announced early") }
+    _ = player.read_until("player1 has left.\r\nScores:")
   }
 
   _ = players[1].read_until("You are the WRITER.")
