@@ -67,6 +67,37 @@ test "a clue can't spell a plural that would be a right guess" {
   expect game.say(wren, "clue {clue}").contains("has the word in it")
 }
 
+test "a clue can't spell an irregular plural" {
+  var game = dealt_game("snowman")
+  clue = each("one of the snowmen", "three snow-men stand", "read back nemwons")
+  expect game.say(wren, "CLUE {clue}") == "That clue has the word in it. Try another."
+  expect game.say(wren, "CLUE carrot nose") == "wren winds the clue into a star..."
+}
+
+test "a watcher may guess an irregular plural, but not add an ending to it" {
+  var game = dealt_game("snowman")
+  cy = game.join("cy")
+  _ = game.say(wren, "CLUE carrot nose")
+  game.beat()
+  for watcher in [ann, bob, cy] { _ = game.say(watcher, "LOOK") }
+  expect game.say(ann, "GUESS Snow-men!").starts_with("Right!")
+  expect game.say(bob, "GUESS snowmans").starts_with("Right!")
+  expect game.say(cy, "GUESS snowmens").starts_with("That isn't the word.")
+}
+
+test "the black hole wins with a plural of the word, and with no other" {
+  (word, guess, is_right) = each(
+    ("cactus", "cacti", true),
+    ("oasis", "oases", true),
+    ("octopus", "octopi", true),
+    ("octopus", "octopuses", true),
+    ("circus", "circi", false),
+    ("oasis", "cacti", false),
+  )
+  var game = lit_game(word)
+  expect game.say(hal, "GUESS {guess}").contains("THE BLACK HOLE HAS THE WORD.") == is_right
+}
+
 test "the black hole reads the falling letters, while everyone else sees the disk" {
   var game = lit_game()
   expect game.heard(hal).contains("\n  ····· ·····\n10 of 10 letters left")
