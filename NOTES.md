@@ -1,8 +1,7 @@
 # Notes
 
 ## Open questions
-- **Should an irregular plural count?** We go by endings, so SNOWMANS is right and SNOWMEN is wrong,
-  as are CACTI, OASES and OCTOPI. The alternative is to list the plurals in words.txt.
+None.
 
 ## Rules that must always hold
 1. Every letter of the clue is in the star or in the hole, in its proper place, and never in both.
@@ -20,6 +19,8 @@
 8. Until a round ends, the other players are sent the same whether the black hole has left, has left
    and come back, or is sitting silent. Its name and seat are still free at once, so someone with a
    second connection can find out, and a full table has room for one more.
+9. A clue never contains anything that would be a right guess, forward or backward, however it's
+   spaced or punctuated.
 
 ## Other rules that a player would notice
 - A server has one table. A name is 1 to 16 ASCII letters or digits, shown in lower case, and has to
@@ -30,10 +31,10 @@
   name stays taken until TCP gives up on it.
 - A clue is printable ASCII, shown in capitals. Digits and punctuation count as letters and fall
   like them, in random order. Both sides see where the spaces are.
-- A clue can't contain anything that would be a right guess, forward or backward, however it's
-  spaced or punctuated.
-- A guess ignores case, spaces, hyphens and a closing `.`, `!` or `?`, and the word with a plural
-  ending counts. One that isn't a word of up to 30 letters is refused, and isn't spent.
+- A guess ignores case, spaces, hyphens and a closing `.`, `!` or `?`, and one that isn't a word of up
+  to 30 letters is refused, and isn't spent.
+- The word's ordinary English plural is a right guess, as is the word with S or ES added, or with
+  IES for a last Y. So SNOWMEN and SNOWMANS are right, and SNOWMENS isn't. A plural is never dealt.
 - A watcher who has looked but not guessed is still waiting, and can be swallowed. Until they guess,
   they get a line for each letter in place of the picture, so that what they read stays on screen.
 - The table is told who looks and who answers. Only the guesser is told if they were right, until

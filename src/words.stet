@@ -2,7 +2,16 @@
 import random
 
 const word_file: [u8] = embed "words.txt"
-const all_words: List<Text> = word_file.utf8_lossy().words().map(word => Text(word))
+
+// An entry is a word, or a word and its irregular plural, as in `snowman/snowmen`.
+const entries: List<Text> = word_file.utf8_lossy().words().map(entry => Text(entry))
+const all_words: List<Text> = entries.map(entry => Text(entry.cut('/').0))
+
+const irregular_plurals: Map<Text, Text> = Map.of_pairs(entries.filter_map(entry => {
+  (word, plural) = entry.cut('/')
+  (Text(word), Text(try plural))
+}))
+
 pub const max_guess_size = 30
 
 // Deals every word once before it repeats any.
@@ -26,24 +35,26 @@ pub fn parse_guess(text: Str) -> Text? {
   if is_word { guess } else { none }
 }
 
-// A regular plural counts.
+// A plural counts.
 pub fn is_match(guess: Str, word: Str) -> Bool {
   claim result == (guess == word or is_plural(guess, word))
 
   forms(word).any(form => form == guess)
 }
 
-// The word, bare and with each plural ending.
+// The word, bare and with each plural ending, and any irregular plural.
 fn forms(word: Str) -> List<Text> {
   var all: List<Text> = [word, word + "s", word + "es"]
   if word.strip_suffix("y") is some(stem) { all.push(stem + "ies") }
+  if irregular_plurals.get(word) is some(plural) { all.push(plural) }
   all
 }
 
-spec fn is_plural(guess: [u8], word: [u8]) -> Bool {
+spec fn is_plural(guess: Str, word: Str) -> Bool {
   guess == word + "s"
     or guess == word + "es"
     or (word.last() == 'y' and guess == word[..word.size - 1] + "ies")
+    or (irregular_plurals.get(word) is some(plural) and guess == plural)
 }
 
 // Whether the clue spells anything that would be a right guess.

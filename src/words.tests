@@ -1,5 +1,6 @@
 // With a shorter word, too many innocent clues would contain it.
 expect all_words.all(word => word.size >= 5 and parse_guess(word) == word)
+expect irregular_plurals.all((_, plural) => parse_guess(plural) == plural)
 
 test "no word comes up again until all have been dealt" (seed: u8) {
   var deck = Deck(), rng = random.new(seed), dealt = Set<Text>()
