@@ -31,8 +31,8 @@ None.
   name stays taken until TCP gives up on it.
 - A clue is printable ASCII, shown in capitals. Digits and punctuation count as letters and fall
   like them, in random order. Both sides see where the spaces are.
-- A guess ignores case, spaces, hyphens and a closing `.`, `!` or `?`, and one that isn't a word of up
-  to 30 letters is refused, and isn't spent.
+- A guess ignores case, spaces, hyphens and a closing `.`, `!` or `?`, and one that isn't a word of
+  up to 30 letters is refused, and isn't spent.
 - The word's ordinary English plural is a right guess, as is the word with S or ES added, or with
   IES for a last Y. So SNOWMEN and SNOWMANS are right, and SNOWMENS isn't. A plural is never dealt.
 - A watcher who has looked but not guessed is still waiting, and can be swallowed. Until they guess,

@@ -793,6 +793,16 @@ fn lit_games() -> List<Game> {
 expect lit_games().map(game => if game.phase is :falling(round) { round.hole.name } else { "" })
   == ["hal", "bob", "ann"]
 
+test "a black hole that has left stays behind those who were ahead of it in WHO's list" {
+  var game = copy lit_games()[1]
+  game.leave(bob)
+  expect game.say(wren, "who")
+    .starts_with("At the table: hal (away), ann (away), bob, cy, dee, wren.\n")
+  game.leave(hal)
+  _ = game.join("hal")
+  expect game.say(wren, "who").starts_with("At the table: ann (away), bob, cy, dee, wren, hal.\n")
+}
+
 // Ids depend on how many have come and gone, so this goes by name.
 fn texts_for(name: Str, mail: [Mail]) -> List<Text> {
   mail.filter(item => item.to.name == name).map(item => item.text)
