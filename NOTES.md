@@ -1,9 +1,13 @@
 # Notes
 
 ## Open questions
-None.
+- A guest who is ready may then become the host. Should their earlier START begin the countdown? As
+  built it doesn't, since they typed it as a guest. They stay ready, so one more START from anyone,
+  themselves included, begins it.
 
 ## Rules that must always hold
+These hold at every table.
+
 1. Every letter of the clue is in the star or in the hole, in its proper place, and never in both.
 2. Nobody is sent text they haven't earned. While a round lasts, only the writer is sent the word,
    only the black hole is sent fallen letters, and a watcher is sent just what the star had left
@@ -14,19 +18,29 @@ None.
    The writer scores what the boldest successful watcher does.
 5. If the black hole gets the word, nobody who was still waiting scores, and nobody who had already
    answered loses anything. If it misses, the table can't tell that from a lean.
-6. A dropped, silent or slow connection never stalls the table.
+6. A dropped, silent or slow connection never stalls the table. A private table may wait for START,
+   before a game or in a break, but where three are present, no host who is silent or gone can keep
+   two others from playing.
 7. Roles rotate: everyone who stays gets their turn to write and to be the black hole.
 8. Until a round ends, the other players are sent the same whether the black hole has left, has left
    and come back, or is sitting silent. Its name and seat are still free at once, so someone with a
    second connection can find out, and a full table has room for one more.
 9. A clue never contains anything that would be a right guess, forward or backward, however it's
    spaced or punctuated.
+10. Nothing said or done at one table is ever sent to another, or changes its game. Nobody sits at a
+    private table without opening it or giving its code.
+11. A break never changes a round that has been dealt.
 
 ## Other rules that a player would notice
-- A server has one table. A name is 1 to 16 ASCII letters or digits, shown in lower case, and has to
-  be given within five minutes of connecting.
+- A name is 1 to 16 ASCII letters or digits, shown in lower case, and a player has to sit down
+  within five minutes of connecting.
+- Any word after the name but NEW is taken as a code, whatever it looks like. A bad name, or a third
+  word, gets the rule for names, and doesn't count as a wrong code.
+- Once a name is found taken at a private table, a bare name tries that table until `What's your
+  name?` is asked again. If the table has closed meanwhile, that counts as a wrong code.
+- A full table, common or private, ends the connection.
 - Everyone who reaches the port is trusted, as at a party. Nothing stops one person from holding
-  several seats, or from coming and going as often as they like.
+  several seats or tables, or from coming and going as often as they like.
 - A name can't be taken from a connection that still holds it. If that died without closing, the
   name stays taken until TCP gives up on it.
 - A clue is printable ASCII, shown in capitals. Digits and punctuation count as letters and fall
@@ -58,8 +72,17 @@ None.
 - A writer goes to the back of the line when their star is lit or their time runs out. If the round
   is called off because others left, they keep their place, and get a new word.
 - A writer who runs out of time gets no roles until they send any line.
-- There are 15 seconds between rounds.
-- No word repeats until all have been dealt. The deck needn't be safe from a determined cheat, who
-  could count it or work out its shuffle.
+- The countdown to a round takes 15 seconds.
+- A waiting table tells everyone whose START it's waiting for when the wait begins, when a third
+  player is present, and when its host changes. With fewer than three, it says how many it lacks.
+- A guest stays ready if the table runs short of players. If they type START again, they alone are
+  told what the table is waiting for.
+- A started table that's short of players isn't waiting, so its host can call a break.
+- A break is announced in the name of the host who last asked for it, even if they've since left.
+  START doesn't take back a break that's still to come.
+- A host who is away is still the host, and a player who is away can take over. Someone who drops
+  and comes back has been seated only since then.
+- No word repeats at a table until all have been dealt there. The deck needn't be safe from a
+  determined cheat, who could count it or work out its shuffle.
 - A player who is 256 KB behind, or has blocked the server's writes for a minute, is disconnected.
-- A line of over 1,024 bytes is refused. Before a name has been given, it ends the connection.
+- A line of over 1,024 bytes is refused. Before a player has sat down, it ends the connection.
