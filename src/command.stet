@@ -1,6 +1,16 @@
 // The lines that a seated player can type.
 
-pub type Command = clue(Text) | look | guess(Text) | lean | who | help | quit | blank | unknown
+pub type Command =
+  | clue(Text)
+  | look
+  | guess(Text)
+  | lean
+  | start
+  | who
+  | help
+  | quit
+  | blank
+  | unknown
 
 pub fn parse(line: Str) -> Command {
   (verb, rest) = line.trim().cut(' ')
@@ -9,6 +19,7 @@ pub fn parse(line: Str) -> Command {
     ("look", none) => :look
     ("guess", _) => :guess(rest else "")
     ("lean", none) => :lean
+    ("start", none) => :start
     ("who", none) => :who
     ("help", none) => :help
     ("quit", none) => :quit

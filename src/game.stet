@@ -4,6 +4,7 @@ part terms, secrecy, proofs/secrecy
 
 import random
 import ./command { Command }
+import ./party { Party }
 import ./player { Player }
 import ./round { Refusal, Round, alike_rounds_end_alike }
 import ./scores { Scores }
@@ -22,12 +23,14 @@ pub data Mail { to: Player, text: Text }
 // A star that's ready is lit on the next beat, so that its first letter takes as long as the rest.
 type Draft { writer: Player, word: Text, beats_left: Size = writing_beats, star: Star? = none }
 
-// Each phase but `gathering` runs out by itself, so nobody can hold up the table.
-type Phase = gathering | resting(beats_left: Size) | writing(Draft) | falling(Round)
+// A table is `gathering` while it's short of players, and a private one with enough is `waiting`
+// until it's started. Each other phase runs out by itself, so nobody can hold up the table.
+type Phase = gathering | waiting | resting(beats_left: Size) | writing(Draft) | falling(Round)
 
 pub type Game {
   pace: Duration,  // how long a beat is, for telling players their time
   rng: random.Rng,
+  party: Party?,  // none at the common table
   deck: Deck = Deck(),
   seating: Seating = Seating(),
   scores: Scores? = none,  // none between games
@@ -38,7 +41,7 @@ pub type Game {
   claim every pub method { @is_settled() }
   // Nothing that a player does, or fails to do, puts off the next deal.
   claim every pub method except [beat] {
-    old @phase is :gathering or @beats_to_deal() <= old @beats_to_deal()
+    old @phase is :gathering | :waiting or @beats_to_deal() <= old @beats_to_deal()
   }
   // Nobody's coming, going or typing moves a player back in the line to write.
   claim every pub method except [beat] { seating.keeps_places(old @seating, @seating) }
@@ -48,10 +51,10 @@ pub type Game {
     (old @phase is :falling(_) and @phase is not :falling(_)) or @keeps_scores_of(old self)
   }
 
-pub fn Game.new(pace: Duration, seed: Int) -> Game {
+pub fn Game.new(pace: Duration, seed: Int, take party: Party? = none) -> Game {
   claim result.is_settled()
 
-  Game { pace, rng: random.new(seed) }
+  Game { pace, rng: random.new(seed), party }
 }
 
 pub fn Game.take_mail(edit self) -> List<Mail> {
@@ -112,7 +115,7 @@ pub fn Game.beat(edit self) {
   claim never panics except [Scores.add_round, Scores.standings, seating.one_more]
   claim terminates
   claim match old @phase {
-    :gathering => true
+    :gathering | :waiting => true
     :resting(1) => @phase is :writing(_)
     else => @beats_to_deal() < old @beats_to_deal()
   }
@@ -146,6 +149,7 @@ fn Game.unseat(edit self, player: Player) {
 
   @seating.leave(player)
   if edit @phase is :falling(round) { round.leave(player) }
+  if edit @party is some(party) { party.leave(player) }
   if not @is_kept_quiet(player.name) { @tell_everyone(wording.departure(player)) }
 }
 
@@ -172,6 +176,7 @@ fn Game.carry_out(edit self, player: Player, command: Command) {
     :look => @look(player) catch refusal { @tell(player, wording.refusal(refusal)) }
     :guess(text) => @guess(player, text) catch refusal { @tell(player, wording.refusal(refusal)) }
     :lean => @lean(player) catch refusal { @tell(player, wording.refusal(refusal)) }
+    :start => @start(player)
     :who => @tell(player, "{@who_is_here()}\n{@situation(player)}")
     :help => @tell(player, wording.help)
     :unknown => @tell(player, "That isn't a command. HELP lists them.")
@@ -184,7 +189,7 @@ fn Game.advance(edit self) {
   claim @is_sound()
 
   match copy @phase {
-    :gathering => {}
+    :gathering | :waiting => {}
     :resting(beats) => if beats > 1 { @phase = :resting(beats - 1) } else { @deal() }
     :writing(draft) => {
       if draft.star is some(star) { @light(draft, star) } else { @wait_on(draft) }
@@ -200,17 +205,17 @@ fn Game.settle(edit self) {
   claim @is_settled() and @seating == old @seating
   claim if (old self).is_settled() { identical(self, old self) }
   claim if old @phase is :falling(round) and round.is_over() {
-    @has_paid(old self, round) and @phase is :gathering | :resting(_)
+    @has_paid(old self, round) and @phase is :gathering | :waiting | :resting(_)
   } else {
     identical(@scores, old @scores)
   }
 
-  claim old @phase is :gathering or @beats_to_deal() <= old @beats_to_deal()
+  claim old @phase is :gathering | :waiting or @beats_to_deal() <= old @beats_to_deal()
 
   has_enough = @seating.present().size >= min_players
   match @phase {
     :gathering => if has_enough { @rest() }
-    :resting(_) => if not has_enough { @rest() }
+    :waiting | :resting(_) => if not has_enough { @rest() }
     :writing(draft) => if not has_enough or not @seating.has(draft.writer) {
       @tell_everyone("The round is called off.")
       @rest()
@@ -219,15 +224,35 @@ fn Game.settle(edit self) {
   }
 }
 
-// Counts down to the next round, or waits for more players, and tells the table which.
+// Counts down to the next round, or waits for more players or for START, and tells the table which.
 fn Game.rest(edit self) {
   claim every reader: Player {
     sent_to(reader, @mail)
       == sent_to(reader, old @mail) + if @seating.has(reader) { [@situation(reader)] } else { [] }
   }
 
-  @phase = if @seating.present().size >= min_players { :resting(rest_beats) } else { :gathering }
+  @phase = if @seating.present().size < min_players {
+    :gathering
+  } else if @needs_start() {
+    :waiting
+  } else {
+    :resting(rest_beats)
+  }
+
   @mail.append(to_each(@seating.everyone(), player => @situation(player)))
+}
+
+fn Game.needs_start(self) -> Bool { @party is some(party) and party.is_waiting() }
+
+fn Game.start(edit self, player: Player) {
+  edit party = @party else return @tell(player, wording.only_private)
+  if not party.is_waiting() { return @tell(player, "The game is already going.") }
+  if @seating.present().size < min_players { return @tell(player, "It takes three to play.") }
+  match party.start(player) {
+    :begins => @rest()
+    :now_ready => @tell_everyone("{player.name} is ready.")
+    :already_ready => @tell(player, @situation(player))
+  }
 }
 
 fn Game.deal(edit self) {
@@ -426,6 +451,7 @@ fn Game.score(edit self, payouts: [(Player, Int)]) {
   if scores.is_final() {
     @tell_everyone(wording.game_over(scores))
     @scores = none
+    if edit @party is some(party) { party.end_game() }
   } else {
     @tell_everyone(wording.standings(scores))
   }
@@ -441,6 +467,7 @@ fn Game.who_is_here(self) -> Text {
   }
 
   var text = "At the table: {names.join(", ")}."
+  if @party is some(party) { text.add("\n{wording.code_and_host(party)}") }
   if @scores is some(scores) and scores.played > 0 { text.add("\n{wording.standings(scores)}") }
   text
 }
@@ -449,6 +476,8 @@ fn Game.who_is_here(self) -> Text {
 fn Game.situation(self, player: Player) -> Text {
   match @phase {
     :gathering => wording.gathering(min_players - @seating.present().size)
+    :waiting =>
+      "Waiting for {@party?.host else panic("the common table is waiting")} to type START."
     :resting(beats) => "The next round begins in {@pace * beats}."
     :writing(draft) if draft.writer == player and draft.star is not none => wording.already_wound
     :writing(draft) if draft.writer == player => {

@@ -399,6 +399,93 @@ test "a writer whose round is called off by someone else's drop still gets their
   expect game.heard(wren).contains("You are the WRITER.")
 }
 
+// Private tables.
+
+// A private table that the first of these opened.
+fn party_of(names: [Str]) -> Game {
+  var game = Game(3s, seed: 1, party: Party("KXQ7PM", names[0]))
+  for name in names { _ = game.join(name) }
+  game.mail.clear()
+  game
+}
+
+// The same four as in `dealt_game`, with wren as their host.
+fn dealt_party() -> Game {
+  var game = party_of(["wren", "hal", "ann", "bob"])
+  game.obey(wren, :start)
+  game.beats(rest_beats)
+  game.phase = :writing(Draft { writer: wren, word: "apple" })
+  game.mail.clear()
+  game
+}
+
+test "a private table gives its code and host, and waits for the host's START" {
+  var game = party_of(["wren", "hal"])
+  _ = game.join("ann")
+  expect game.heard(ann).ends_with("""
+    At the table: wren, hal, ann.
+    This table's code is KXQ7PM, and wren is the host.
+    Waiting for wren to type START.
+    """)
+  _ = game.join("bob")
+  game.beats(200)
+  expect game.heard(hal) == "ann sits down.\nWaiting for wren to type START.\nbob sits down."
+  expect game.say(hal, "who").contains("This table's code is KXQ7PM, and wren is the host.")
+  expect game.say(wren, "start") == "The next round begins in 15s."
+  expect game.say(each(wren, hal), "start") == "The game is already going."
+  game.beats(rest_beats)
+  expect game.heard(bob).contains("=== Round 1 of 8 ===")
+}
+
+test "a START with fewer than three present isn't remembered" {
+  var game = party_of(["wren", "hal"])
+  expect game.say(each(wren, hal), "start") == "It takes three to play."
+  _ = game.join("ann")
+  expect game.say(ann, "start") == "ann is ready."
+  expect game.phase is :waiting
+}
+
+test "a guest is ready once, and stays so while the table is short of players" {
+  var game = party_of(["wren", "hal", "ann"])
+  expect game.say(hal, "start") == "hal is ready."
+  expect game.say(hal, "start") == "Waiting for wren to type START."
+  game.leave(ann)
+  expect game.heard(wren) == "hal is ready.\nann has left.\nWaiting for 1 more player."
+  expect game.say(game.join("bob"), "start") == "The next round begins in 15s."
+}
+
+test "a guest who drops and comes back doesn't count as two" {
+  var game = party_of(["wren", "hal", "ann", "bob"])
+  _ = game.say(hal, "start")
+  game.leave(hal)
+  expect game.say(game.join("hal"), "start") == "hal is ready."
+}
+
+test "a started table that runs short of players resumes by itself" {
+  var game = dealt_party()
+  for player in [ann, bob] { game.leave(player) }
+  expect game.say(wren, "start") == "The game is already going."
+  _ = game.join("cy")
+  expect game.heard(wren) == "cy sits down.\nThe next round begins in 15s."
+}
+
+test "a private table waits again after a game, and nobody is still ready" {
+  var game = party_of(["wren", "hal", "ann", "bob"])
+  for guest in [hal, ann] { game.obey(guest, :start) }
+  game.beats(rest_beats)
+  for _ in 0..7 { game.play_round(ann) }
+  game.obey(bob, :clue("0123456789"))
+  game.beats(200)
+  expect game.heard(hal).ends_with("wren 110, bob 55, hal 0.\n\nWaiting for wren to type START.")
+  expect game.say(each(hal, ann, bob), "start").ends_with(" is ready.")
+}
+
+test "the common table has no use for START" {
+  var game = dealt_game()
+  expect game.say(wren, "start") == "That's only for a private table."
+  expect game.mail.is_empty()
+}
+
 // Generated play.
 
 type Name = wren | hal | ann | bob | cy
@@ -494,7 +581,7 @@ fn Game.writer(self) -> Player? {
   match @phase {
     :writing(draft) => draft.writer
     :falling(round) => round.writer
-    :gathering | :resting(_) => none
+    :gathering | :waiting | :resting(_) => none
   }
 }
 

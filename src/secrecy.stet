@@ -61,11 +61,12 @@ spec fn Game.sent_same(self, other: Game, reader: Player) -> Bool {
 // This leaves out the deck, the random numbers and the secrets of the round, which may all differ.
 spec fn Game.looks_like(self, other: Game) -> Bool {
   @pace == other.pace
+    and @party == other.party
     and identical(@seating, other.seating)
     and @ahead_of_hole == other.ahead_of_hole
     and identical(@scores, other.scores)
     and match (@phase, other.phase) {
-      (:gathering, :gathering) => true
+      (:gathering, :gathering) | (:waiting, :waiting) => true
       (:resting(beats), :resting(other_beats)) => beats == other_beats
       (:writing(draft), :writing(other_draft)) => draft.looks_like(other_draft)
       (:falling(round), :falling(other_round)) => round.looks_like(other_round)

@@ -2,12 +2,12 @@
 part of game
 
 // What's true between any two events: the table doesn't wait in a phase that's finished or can't
-// go on, and waits for more players only if it has too few.
+// go on. It waits for more players only if it has too few, and for START only if its party does.
 pub spec fn Game.is_settled(self) -> Bool {
   has_enough = @seating.present().size >= 3
   @is_sound() and match @phase {
     :gathering => not has_enough
-    :resting(_) => has_enough
+    :waiting | :resting(_) => has_enough
     :writing(draft) => has_enough and @seating.has(draft.writer)
     :falling(round) => not round.is_over()
   }
@@ -15,13 +15,19 @@ pub spec fn Game.is_settled(self) -> Bool {
 
 // What's true even before the table has settled. A round waits for nobody who has left.
 spec fn Game.is_sound(self) -> Bool {
-  @beats_to_deal() <= 80 and match @phase {
-    :gathering => true
+  @beats_to_deal() <= 80 and @follows_party() and match @phase {
+    :gathering | :waiting => true
     :resting(beats) => beats >= 1
     :writing(draft) => @scores is not none and draft.beats_left >= 1
     :falling(round) => @scores is not none
       and every watcher, watch in round.watchers { @seating.has(watcher) or not watch.is_waiting() }
   }
+}
+
+// Only a private table waits for START, and it doesn't count down or play until it has had one.
+spec fn Game.follows_party(self) -> Bool {
+  is_held = @party is some(party) and party.status is :waiting(_)
+  @phase is :gathering or (@phase is :waiting) == is_held
 }
 
 // Whether a player's move has left the countdown, the line and the scores alone.
@@ -35,7 +41,8 @@ spec fn Game.is_in_step_with(self, before: Game) -> Bool {
 
 spec fn Game.is_in_phase_of(self, before: Game) -> Bool {
   match (@phase, before.phase) {
-    (:gathering, :gathering) | (:resting(_), :resting(_)) | (:writing(_), :writing(_)) => true
+    (:gathering, :gathering) | (:waiting, :waiting) => true
+    (:resting(_), :resting(_)) | (:writing(_), :writing(_)) => true
     (:falling(round), :falling(earlier)) => every player: Player {
       round.has_role(player) == earlier.has_role(player)
     }
@@ -73,11 +80,11 @@ spec fn Game.has_paid(self, before: Game, round: Round) -> Bool {
 }
 
 // The most beats that can pass until a word is dealt, or the table finds that it's short of
-// players.
+// players or has to wait for START.
 spec fn Game.beats_to_deal(self) -> Int {
   from_lighting = star.max_letters + round.last_call_beats + rest_beats
   match @phase {
-    :gathering => 0
+    :gathering | :waiting => 0
     :resting(beats) => beats
     :writing(draft) => from_lighting + if draft.star is none { draft.beats_left } else { 1 }
     :falling(round) => round.beats_left() + rest_beats

@@ -1,5 +1,6 @@
 // The longer things that the server says. Whatever is secret in a Round is asked for in the name of
 // the player who will read it.
+import ./party { Party }
 import ./player { Player }
 import ./round { Answer, Refusal, Round, Watch }
 import ./scores { Scores }
@@ -24,6 +25,7 @@ pub const help = """
     GUESS <word>   a watcher after looking, or the black hole: one try
     LEAN           the black hole: bluff. A wrong guess looks just the same
     WHO            see who is here, the scores, and what's going on
+    START          at a private table: the host, or any two, begin play
     HELP, QUIT
   """
 
@@ -31,6 +33,7 @@ const has_guess = "You have one GUESS."
 pub const already_wound = "Your clue is already wound."
 pub const not_writing = "It isn't your turn to write."
 pub const clue_spells_word = "That clue has the word in it. Try another."
+pub const only_private = "That's only for a private table."
 
 pub fn welcome(name: Str) -> Text { "Welcome, {name}.\n\n{help}\n" }
 
@@ -38,6 +41,10 @@ pub fn departure(player: Player) -> Text { "{player.name} has left." }
 
 pub fn gathering(missing: Int) -> Text {
   "Waiting for {missing.with_noun("more player", "more players")}."
+}
+
+pub fn code_and_host(party: Party) -> Text {
+  "This table's code is {party.code}, and {party.host} is the host."
 }
 
 pub fn heading(scores: Scores) -> Text { "\n=== Round {scores.played + 1} of {scores.rounds} ===" }

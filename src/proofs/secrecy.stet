@@ -430,7 +430,7 @@ proof fn advance_hides(one: Game, other: Game, reader: Player) {
   }
 
   match one.phase {
-    :gathering => {}
+    :gathering | :waiting => {}
     :resting(_) => deal_hides(one, other, reader)
     :writing(_) => writing_hides(one, other, reader)
     :falling(_) => fall_hides(one, other, reader)
