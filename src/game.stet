@@ -151,6 +151,18 @@ fn Game.unseat(edit self, player: Player) {
   if edit @phase is :falling(round) { round.leave(player) }
   if edit @party is some(party) { party.leave(player) }
   if not @is_kept_quiet(player.name) { @tell_everyone(wording.departure(player)) }
+
+  // While a star is lit this waits for the round to end, since the host may be the black hole.
+  if @phase is not :falling(_) { @replace_absent_host() }
+}
+
+fn Game.replace_absent_host(edit self) {
+  edit party = @party else return
+  if @seating.has_name(party.host) { return }
+  heir = @seating.longest_seated() else return
+  party.hand_over(heir)
+  @tell_everyone("{heir.name} is now the host.")
+  if @phase is :waiting { @rest() }  // This says whose START the table is waiting for now.
 }
 
 // Until its round ends, nobody hears of any coming or going under the black hole's name. Watchers
@@ -431,6 +443,7 @@ fn Game.finish(edit self, round: Round) {
   payouts = round.payouts()
   @tell_ending(round)
   @tell_if_gone(round.hole)
+  @replace_absent_host()
   @score(payouts)
 }
 

@@ -486,6 +486,60 @@ test "the common table has no use for START" {
   expect game.mail.is_empty()
 }
 
+test "whoever has been seated longest takes over from the host, wherever they are in the line" {
+  var game = dealt_party()
+  for _ in 0..2 { game.play_round(ann) }
+  game.mail.clear()
+  game.leave(wren)
+  expect game.heard(bob) == "wren has left.\nhal is now the host."
+  again = game.join("wren")
+  expect game.heard(again).contains("and hal is the host.")
+  game.leave(hal)
+  expect game.heard(again) == "hal has left.\nann is now the host."
+}
+
+test "a waiting table says once what it's waiting for after its host leaves" {
+  var game = party_of(["wren", "hal", "ann", "bob"])
+  game.leave(wren)
+  expect game.heard(bob) == "wren has left.\nhal is now the host.\nWaiting for hal to type START."
+  game.leave(hal)
+  expect game.heard(bob) == "hal has left.\nann is now the host.\nWaiting for 1 more player."
+}
+
+test "a guest who was ready and has become the host needs one more START, from anyone" {
+  var game = party_of(["wren", "hal", "ann", "bob"])
+  _ = game.say(hal, "start")
+  game.leave(wren)
+  expect game.say(each(hal, ann), "start") == "The next round begins in 15s."
+}
+
+test "a host who leaves while a star is lit is replaced as the round ends, unless they're back" {
+  var game = dealt_party()
+  _ = game.say(wren, "clue cider fruit")
+  game.beat()
+  game.mail.clear()
+  game.leave(wren)
+  expect game.heard(ann) == "wren has left."
+  expect game.say(ann, "who").contains("and wren is the host.")
+  is_back = each(true, false)
+  if is_back { _ = game.join("wren") }
+  game.beats(15)
+  news = if is_back { "" } else { "hal is now the host.\n" }
+  expect game.heard(ann).contains("bob waited too long\n{news}Scores: ")
+}
+
+test "in a game's last round, the new host is named before the result" {
+  var game = dealt_party()
+  for _ in 0..7 { game.play_round(ann) }
+  game.obey(bob, :clue("0123456789"))
+  game.beat()
+  game.leave(wren)
+  game.beats(15)
+  heard = game.heard(ann)
+  expect heard.contains("waited too long\nwren has left.\nhal is now the host.\n\n=== Game over: ")
+  expect heard.ends_with("\nWaiting for hal to type START.")
+}
+
 // Generated play.
 
 type Name = wren | hal | ann | bob | cy

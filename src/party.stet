@@ -33,3 +33,5 @@ pub fn Party.leave(edit self, player: Player) {
 }
 
 pub fn Party.end_game(edit self) { @status = :waiting(none) }
+
+pub fn Party.hand_over(edit self, heir: Player) { @host = heir.name }

@@ -77,6 +77,11 @@ pub fn Seating.present(self) -> List<Player> {
   @seats.filter(seat => not seat.is_away).map(seat => seat.player)
 }
 
+// Ids are given out in order, and the line isn't in that order once it has moved.
+pub fn Seating.longest_seated(self) -> Player? {
+  @seats.min_by(seat => seat.player.id).map(seat => seat.player)
+}
+
 pub fn Seating.ahead_of(self, player: Player) -> List<Player> {
   proved require @has(player)
   claim never panics
