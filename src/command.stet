@@ -6,6 +6,7 @@ pub type Command =
   | guess(Text)
   | lean
   | start
+  | pause
   | who
   | help
   | quit
@@ -20,6 +21,7 @@ pub fn parse(line: Str) -> Command {
     ("guess", _) => :guess(rest else "")
     ("lean", none) => :lean
     ("start", none) => :start
+    ("pause", none) => :pause
     ("who", none) => :who
     ("help", none) => :help
     ("quit", none) => :quit

@@ -189,6 +189,7 @@ fn Game.carry_out(edit self, player: Player, command: Command) {
     :guess(text) => @guess(player, text) catch refusal { @tell(player, wording.refusal(refusal)) }
     :lean => @lean(player) catch refusal { @tell(player, wording.refusal(refusal)) }
     :start => @start(player)
+    :pause => @pause(player)
     :who => @tell(player, "{@who_is_here()}\n{@situation(player)}")
     :help => @tell(player, wording.help)
     :unknown => @tell(player, "That isn't a command. HELP lists them.")
@@ -230,7 +231,7 @@ fn Game.settle(edit self) {
     :waiting | :resting(_) => if not has_enough { @rest() }
     :writing(draft) => if not has_enough or not @seating.has(draft.writer) {
       @tell_everyone("The round is called off.")
-      @rest()
+      @break_or_rest()
     }
     :falling(round) => if round.is_over() { @finish(round) }
   }
@@ -254,6 +255,15 @@ fn Game.rest(edit self) {
   @mail.append(to_each(@seating.everyone(), player => @situation(player)))
 }
 
+// Every round ends here, however it ends, so a break that was asked for always comes.
+fn Game.break_or_rest(edit self) {
+  if edit @party is some(party) and party.begin_break() is some(caller) {
+    @tell_everyone("{caller} calls a break.")
+  }
+
+  @rest()
+}
+
 fn Game.needs_start(self) -> Bool { @party is some(party) and party.is_waiting() }
 
 fn Game.start(edit self, player: Player) {
@@ -264,6 +274,18 @@ fn Game.start(edit self, player: Player) {
     :begins => @rest()
     :now_ready => @tell_everyone("{player.name} is ready.")
     :already_ready => @tell(player, @situation(player))
+  }
+}
+
+fn Game.pause(edit self, player: Player) {
+  edit party = @party else return @tell(player, wording.only_private)
+  if player.name != party.host { return @tell(player, "Only the host can do that.") }
+  if party.is_waiting() { return @tell(player, "The table is already waiting.") }
+  party.ask_for_break()
+  if @phase is :writing(_) | :falling(_) {
+    @tell(player, "There'll be a break after this round.")
+  } else {
+    @break_or_rest()
   }
 }
 
@@ -299,7 +321,7 @@ fn Game.wait_on(edit self, draft: Draft) {
       "Time is up. You'll sit out until you press Enter.",
       "{draft.writer.name} wrote nothing, and sits out for now.",
     )
-    return @rest()
+    return @break_or_rest()
   }
 
   if beats_left == hurry_beats {
@@ -469,7 +491,7 @@ fn Game.score(edit self, payouts: [(Player, Int)]) {
     @tell_everyone(wording.standings(scores))
   }
 
-  @rest()
+  @break_or_rest()
 }
 
 fn Game.who_is_here(self) -> Text {

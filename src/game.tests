@@ -480,9 +480,9 @@ test "a private table waits again after a game, and nobody is still ready" {
   expect game.say(each(hal, ann, bob), "start").ends_with(" is ready.")
 }
 
-test "the common table has no use for START" {
+test "the common table has no use for START or PAUSE" {
   var game = dealt_game()
-  expect game.say(wren, "start") == "That's only for a private table."
+  expect game.say(wren, each("start", "pause")) == "That's only for a private table."
   expect game.mail.is_empty()
 }
 
@@ -538,6 +538,79 @@ test "in a game's last round, the new host is named before the result" {
   heard = game.heard(ann)
   expect heard.contains("waited too long\nwren has left.\nhal is now the host.\n\n=== Game over: ")
   expect heard.ends_with("\nWaiting for hal to type START.")
+}
+
+const wrens_break = "wren calls a break.\nWaiting for wren to type START."
+
+test "the host's PAUSE stops a countdown, and a guest's doesn't" {
+  var game = party_of(["wren", "hal", "ann"])
+  _ = game.say(wren, "start")
+  game.beats(each(0, rest_beats - 1))
+  expect game.say(hal, "pause") == "Only the host can do that."
+  expect game.say(wren, "pause") == wrens_break
+  game.beats(200)
+  expect game.heard(hal) == wrens_break
+  expect game.say(wren, "pause") == "The table is already waiting."
+  expect game.say(hal, "pause") == "Only the host can do that."
+  expect game.say(hal, "start") == "hal is ready."
+  expect game.say(ann, "start") == "The next round begins in 15s."
+}
+
+test "the host can call a break at a started table that's short of players" {
+  var game = dealt_party()
+  for player in [ann, bob] { game.leave(player) }
+  expect game.say(wren, "pause") == "wren calls a break.\nWaiting for 1 more player."
+  expect game.say(wren, "pause") == "The table is already waiting."
+  _ = game.join("cy")
+  expect game.heard(wren) == "cy sits down.\nWaiting for wren to type START."
+}
+
+test "a break comes when the writer's time runs out, and START doesn't take it back" {
+  var game = dealt_party()
+  for _ in 0..2 {
+    expect game.say(wren, "pause") == "There'll be a break after this round."
+  }
+
+  expect game.say(wren, "start") == "The game is already going."
+  game.beats(200)
+  expect game.heard(ann) == "wren wrote nothing, and sits out for now.\n{wrens_break}"
+  expect game.say(wren, "start") == "wren is back.\nThe next round begins in 15s."
+}
+
+test "a break comes when the round is called off, even by its caller's leaving" {
+  var game = dealt_party()
+  _ = game.say(wren, "pause")
+  game.leave(wren)
+  expect game.heard(ann) == """
+    wren has left.
+    hal is now the host.
+    The round is called off.
+    wren calls a break.
+    Waiting for hal to type START.
+    """
+}
+
+test "a player who wakes to make three can start the table with the same line" {
+  var game = dealt_party()
+  game.leave(bob)
+  _ = game.say(wren, "pause")
+  game.beats(writing_beats)
+  expect game.say(hal, "start") == "It takes three to play."
+  expect game.say(wren, "start") == "wren is back.\nThe next round begins in 15s."
+}
+
+test "a break that would follow a game's last round is just the usual wait" {
+  var game = dealt_party()
+  for _ in 0..7 { game.play_round(ann) }
+  _ = game.say(wren, "pause")
+  game.obey(bob, :clue("0123456789"))
+  game.beats(200)
+  heard = game.heard(hal)
+  expect not heard.contains("break") and heard.ends_with("\nWaiting for wren to type START.")
+  _ = game.say(wren, "start")
+  game.beats(rest_beats)
+  game.play_round(ann)
+  expect game.heard(hal).contains("=== Round 2 of 8 ===")
 }
 
 // Generated play.

@@ -2,7 +2,7 @@
 import ./player { Player }
 
 // Two guests are enough to start, so only one can be ready.
-pub type Status = waiting(ready: Player?) | going
+pub type Status = waiting(ready: Player?) | going | break_due(caller: Text)
 
 // The host goes by name, as points do.
 pub type Party {
@@ -32,6 +32,16 @@ pub fn Party.leave(edit self, player: Player) {
   if @status is :waiting(some(ready)) and ready == player { @status = :waiting(none) }
 }
 
+pub fn Party.ask_for_break(edit self) { @status = :break_due(@host) }
+
+// Begins the break if one is due, and returns the name of the host who asked for it.
+pub fn Party.begin_break(edit self) -> Text? {
+  :break_due(caller) = copy @status else return none
+  @status = :waiting(none)
+  caller
+}
+
+// The wait before the next game takes the place of any break that's due.
 pub fn Party.end_game(edit self) { @status = :waiting(none) }
 
 pub fn Party.hand_over(edit self, heir: Player) { @host = heir.name }

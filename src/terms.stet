@@ -25,9 +25,13 @@ spec fn Game.is_sound(self) -> Bool {
 }
 
 // Only a private table waits for START, and it doesn't count down or play until it has had one.
+// A break is put off only while there's a round to finish.
 spec fn Game.follows_party(self) -> Bool {
-  is_held = @party is some(party) and party.status is :waiting(_)
-  @phase is :gathering or (@phase is :waiting) == is_held
+  match @party?.status {
+    some(:waiting(_)) => @phase is :gathering | :waiting
+    some(:break_due(_)) => @phase is :writing(_) | :falling(_)
+    some(:going) | none => @phase is not :waiting
+  }
 }
 
 // Whether a player's move has left the countdown, the line and the scores alone.

@@ -26,6 +26,7 @@ pub const help = """
     LEAN           the black hole: bluff. A wrong guess looks just the same
     WHO            see who is here, the scores, and what's going on
     START          at a private table: the host, or any two, begin play
+    PAUSE          at a private table: the host calls a break between rounds
     HELP, QUIT
   """
 
