@@ -4,7 +4,6 @@ import cli
 import net
 import tasks
 import server/listener
-import ./game { Game }
 import ./state { Shared }
 import ./talk
 
@@ -18,7 +17,7 @@ data Options is cli.Cli {
 // The exit code is 2 for a bad option, and 1 for any other failure.
 fn main() {
   Options { listen: address, pace } = cli.read<Options>("star")
-  with Shared = state.new(Game(pace, seed: Random.below(Int.max_value()))) {
+  with Shared = state.new(pace) {
     has_listened = listener.serve(
       address.host,
       address.port,

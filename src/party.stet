@@ -1,5 +1,9 @@
 // What a private table has that the common one doesn't: a code, a host, and a say in when it plays.
+import clock { random_id }
 import ./player { Player }
+
+const code_size = 6
+const code_letters = "23456789ABCDEFGHJKLMNPQRSTUVWXYZ"  // 0, O, 1 and I are too easily misread.
 
 // Two guests are enough to start, so only one can be ready.
 pub type Status = waiting(ready: Player?) | going | break_due(caller: Text)
@@ -12,6 +16,13 @@ pub type Party {
 }
 
 pub type StartOutcome = begins | now_ready | already_ready
+
+// The code is all that keeps a stranger out, so it doesn't come from a game's seeded numbers.
+pub fn random_code() -> Text {
+  var code = ""
+  for _ in 0..code_size { code.push(code_letters[random_id(code_letters.size)]) }
+  code
+}
 
 pub fn Party.new(code: Str, host: Str) -> Party { Party { code, host } }
 

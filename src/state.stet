@@ -1,11 +1,13 @@
-// What all connections share: the game, and an outbox for each player. The game never waits for a
-// socket, so a slow player delays nobody else.
+// What all connections share: each table's game, and an outbox for each of its players. A game
+// never waits for a socket, so a slow player delays nobody else.
 import shared_state { SharedState, Table, Tx, Visitor }
 import tasks
 import ./command { Command }
 import ./game { Game, Mail }
+import ./party { Party }
 import ./player { Player }
 
+const max_private_tables = 50
 const max_outbox_size = 256 << 10  // A player who falls further behind than this is disconnected.
 const mail_arrived = tasks.Notify.new()
 
@@ -14,18 +16,83 @@ pub data Outbox { text: Text = "", has_overflowed: Bool = false }
 
 pub shared port Shared = SharedState<State>
 
-pub type State { game: Game, outboxes: Table<Int, Outbox> = Table() }
+pub type TableId = common | private(code: Text)
+
+// Names and ids only tell players apart at one table.
+pub data Place { table: TableId, player: Player }
+
+pub type TableRefusal = unknown_code | too_many_tables
+
+// All that belongs to one table. Its mail has no way to reach another's outboxes.
+type Room { game: Game, outboxes: Table<Int, Outbox> = Table() }
   claim @game.is_settled()
 
-fn State.visit_tables(edit self, edit visitor: Visitor) { @outboxes.visit(edit visitor) }
+pub type State { pace: Duration, rooms: Table<TableId, Room> = Table() }
 
-pub fn new(take game: Game) -> SharedState<State> {
-  proved require game.is_settled()
+fn Room.visit_tables(edit self, edit visitor: Visitor) { @outboxes.visit(edit visitor) }
 
-  shared_state.new(State { game }, State.visit_tables)
+fn State.visit_tables(edit self, edit visitor: Visitor) {
+  @rooms.visit_with_rows(edit visitor, Room.visit_tables)
 }
 
-fn State.deliver_mail(edit self, edit tx: Tx) {
+pub fn new(pace: Duration) -> SharedState<State> {
+  shared_state.new(State(pace), State.visit_tables)
+}
+
+fn State.new(pace: Duration) -> State {
+  var state = State { pace }
+  state.add_room(:common, none)
+  state
+}
+
+fn State.add_room(edit self, table: TableId, party: Party?) {
+  @rooms.put(table, Room { game: Game(@pace, seed: Random.below(Int.max_value()), party) })
+}
+
+fn State.open(edit self, edit tx: Tx, host: Str) -> Place {
+  // One of the rooms is the common table's.
+  if @rooms.size() - 1 >= max_private_tables { fail TableRefusal.too_many_tables }
+  var code = party.random_code()
+  while @rooms.has(:private(code)) { code = party.random_code() }
+  @add_room(:private(code), Party(code, host))
+  @join(edit tx, :private(code), host) catch _ { panic("a new table refused its host") }
+}
+
+fn State.join(edit self, edit tx: Tx, table: TableId, name: Str) -> Place {
+  edit room = @rooms.get_to_edit(table) else fail TableRefusal.unknown_code
+  player = room.game.join(name)
+  room.outboxes.put(player.id, Outbox {})
+  room.deliver_mail(edit tx, table)
+  Place { table, player }
+}
+
+fn State.leave(edit self, edit tx: Tx, place: Place) {
+  edit room = @rooms.at_to_edit(place.table)
+  room.game.leave(place.player)
+  room.deliver_mail(edit tx, place.table)
+  room.outboxes.remove(place.player.id)
+  if place.table is :private(_) and room.outboxes.is_empty() { @rooms.remove(place.table) }
+}
+
+fn State.obey(edit self, edit tx: Tx, place: Place, command: Command) {
+  edit room = @rooms.at_to_edit(place.table)
+  room.game.obey(place.player, command)
+  room.deliver_mail(edit tx, place.table)
+}
+
+fn State.beat(edit self, edit tx: Tx) {
+  for table in @rooms.keys() {
+    edit room = @rooms.at_to_edit(table)
+    room.game.beat()
+    room.deliver_mail(edit tx, table)
+  }
+}
+
+fn State.take_outbox(edit self, place: Place) -> Outbox {
+  replace(edit @rooms.at_to_edit(place.table).outboxes.at_to_edit(place.player.id), Outbox {})
+}
+
+fn Room.deliver_mail(edit self, edit tx: Tx, table: TableId) {
   // An outbox gains its own player's mail, in order, and nothing else. It gains all of that mail
   // unless it overflows.
   claim every id: Int { @has_delivered(old self, id, old @game.unsent()) }
@@ -38,56 +105,53 @@ fn State.deliver_mail(edit self, edit tx: Tx) {
     edit outbox = @outboxes.at_to_edit(mail.to.id)
     if outbox.text.size + mail.text.size >= max_outbox_size { outbox.has_overflowed = true }
     if not outbox.has_overflowed { outbox.text.add("{mail.text}\n") }
-    tx.wake_all(mail_signal(mail.to))
+    tx.wake_all(mail_signal(table, mail.to))
   }
 }
 
-spec fn State.has_delivered(self, before: State, id: Int, unsent: [Mail]) -> Bool {
+spec fn Room.has_delivered(self, before: Room, id: Int, unsent: [Mail]) -> Bool {
   some(was) = before.outboxes.get(id) else return not @outboxes.has(id)
   due = was.text + unsent.filter(mail => mail.to.id == id).flat_map(mail => mail.text + "\n")
   @outboxes.get(id) is some(now)
     and if now.has_overflowed { now.text.is_prefix_of(due) } else { now.text == due }
 }
 
-pub fn join(name: Str) -> Player {
-  shared_state.change(Shared, (state, tx) => {
-    player = state.game.join(name)
-    state.outboxes.put(player.id, Outbox {})
-    state.deliver_mail(edit tx)
-    player
-  })
+// Opens a private table, and seats its host there.
+pub fn open(host: Str) -> Place {
+  shared_state.change(Shared, (state, tx) => state.open(edit tx, host))
 }
 
-pub fn leave(player: Player) {
-  shared_state.change(Shared, (state, tx) => {
-    state.game.leave(player)
-    state.deliver_mail(edit tx)
-    state.outboxes.remove(player.id)
-  })
+pub fn join(table: TableId, name: Str) -> Place {
+  shared_state.change(Shared, (state, tx) => state.join(edit tx, table, name))
 }
 
-pub fn obey(player: Player, command: Command) {
-  shared_state.change(Shared, (state, tx) => {
-    state.game.obey(player, command)
-    state.deliver_mail(edit tx)
-  })
+pub fn leave(place: Place) {
+  shared_state.change(Shared, (state, tx) => state.leave(edit tx, place))
+}
+
+pub fn obey(place: Place, command: Command) {
+  shared_state.change(Shared, (state, tx) => state.obey(edit tx, place, command))
 }
 
 pub fn beat() {
-  shared_state.change(Shared, (state, tx) => {
-    state.game.beat()
-    state.deliver_mail(edit tx)
+  shared_state.change(Shared, (state, tx) => state.beat(edit tx))
+}
+
+pub fn mail_signal(table: TableId, player: Player) -> tasks.Notify {
+  var signal = mail_arrived.derive(player.id)
+  if table is :private(code) {
+    for byte in code.bytes { signal = signal.derive(byte) }
+  }
+
+  signal
+}
+
+pub fn has_mail(place: Place) -> Bool {
+  shared_state.read(Shared, state => {
+    state.rooms.at(place.table).outboxes.at(place.player.id) != Outbox {}
   })
 }
 
-pub fn mail_signal(player: Player) -> tasks.Notify { mail_arrived.derive(player.id) }
-
-pub fn has_mail(player: Player) -> Bool {
-  shared_state.read(Shared, state => state.outboxes.at(player.id) != Outbox {})
-}
-
-pub fn take_outbox(player: Player) -> Outbox {
-  shared_state.change(Shared, (state, _) => {
-    replace(edit state.outboxes.at_to_edit(player.id), Outbox {})
-  })
+pub fn take_outbox(place: Place) -> Outbox {
+  shared_state.change(Shared, (state, _) => state.take_outbox(place))
 }

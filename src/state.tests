@@ -1,18 +1,68 @@
 test "an outbox stops growing at its limit, and other players still get their mail" {
-  var state = State { game: Game(3s, seed: 1) }, tx = Tx.for_test()
-  slow = state.game.join("slow")
-  quick = state.game.join("quick")
-  for player in [slow, quick] { state.outboxes.put(player.id, Outbox {}) }
+  var room = Room { game: Game(3s, seed: 1) }, tx = Tx.for_test()
+  slow = room.game.join("slow")
+  quick = room.game.join("quick")
+  for player in [slow, quick] { room.outboxes.put(player.id, Outbox {}) }
   for _ in 0..1000 {
-    state.game.obey(slow, :help)
-    state.deliver_mail(edit tx)
+    room.game.obey(slow, :help)
+    room.deliver_mail(edit tx, :common)
   }
 
-  _ = state.game.join("late")
-  state.outboxes.put(2, Outbox {})
-  state.deliver_mail(edit tx)
-  outbox = state.outboxes.at(slow.id)
+  _ = room.game.join("late")
+  room.outboxes.put(2, Outbox {})
+  room.deliver_mail(edit tx, :common)
+  outbox = room.outboxes.at(slow.id)
   expect outbox.has_overflowed and outbox.text.size <= max_outbox_size
   expect not outbox.text.contains("late sits down.")
-  expect state.outboxes.at(quick.id).text.contains("late sits down.")
+  expect room.outboxes.at(quick.id).text.contains("late sits down.")
+}
+
+fn code_of(place: Place) -> Text {
+  :private(code) = place.table else panic("that's the common table")
+  code
+}
+
+test "a code is six letters or digits, drawn from all but 0, O, 1 and I" {
+  codes = List.filled_by(500, _ => party.random_code())
+  expect codes.all(code => code.size == 6)
+  expect Set.of(codes.join("").bytes) == Set.of("ABCDEFGHJKLMNPQRSTUVWXYZ23456789".bytes)
+}
+
+test "a code that's in use is drawn again" {
+  var state = State(3s), tx = Tx.for_test()
+  for _ in 0..6 { Random.bytes.answer_next(List.filled(8, u8(7))) }
+  first = state.open(edit tx, "ann")
+  for _ in 0..6 { Random.bytes.answer_next(List.filled(8, u8(7))) }
+  second = state.open(edit tx, "bob")
+  expect Random.bytes.calls.size == 18 and first.table != second.table
+  expect state.take_outbox(first).text.contains("is {code_of(first)}, and ann is the host.")
+  expect state.take_outbox(second).text.contains("is {code_of(second)}, and bob is the host.")
+}
+
+test "a private table closes when its last player leaves, and the common one never does" {
+  var state = State(3s), tx = Tx.for_test()
+  ann = state.open(edit tx, "ann")
+  bob = state.join(edit tx, ann.table, "bob")
+  state.leave(edit tx, ann)
+  cat = state.join(edit tx, ann.table, "cat")
+  dan = state.join(edit tx, :common, "dan")
+  for place in [bob, cat, dan] { state.leave(edit tx, place) }
+  expect state.join(edit tx, ann.table, "ann") fails :unknown_code
+  expect state.rooms.keys() == [TableId.common]
+}
+
+test "each table shuffles a deck of its own" {
+  var state = State(3s), tx = Tx.for_test()
+  hosts = List.filled_by(10, _ => state.open(edit tx, "ann"))
+  for host in hosts {
+    for name in ["bob", "cat"] { _ = state.join(edit tx, host.table, name) }
+    state.obey(edit tx, host, :start)
+  }
+
+  for _ in 0..5 { state.beat(edit tx) }
+  dealt = hosts.filter_map(host => {
+    state.take_outbox(host).text.cut_text("The secret word is ").1.map(rest => Text(rest))
+  })
+
+  expect dealt.size == 10 and Set.of(dealt).size > 5
 }

@@ -3,8 +3,9 @@ import net
 import tasks
 import server/listener
 import ./command
-import ./player { Player, max_name_size, parse_name }
-import ./state
+import ./player { max_name_size, parse_name }
+import ./seating { JoinRefusal }
+import ./state { Place, TableRefusal }
 import ./wording
 
 const max_line_size = 1024
@@ -17,13 +18,13 @@ pub const options: listener.Options = listener.Options {
 }
 
 // However the connection ends, even in a panic, this is dropped, and that frees the seat.
-unique type Seated { player: Player } cleanup state.leave(player)
+unique type Seated { place: Place } cleanup state.leave(place)
 
 pub fn handle_connection(edit connection: listener.Connection) {
   send(edit connection, "{wording.banner}\n")
   seated = tasks.limit_waits(naming_time, () => take_seat(edit connection)) else return
   connection.idle_timeout = forever  // A player may only watch. TCP keepalive drops a dead one.
-  play(edit connection, seated.player)
+  play(edit connection, seated.place)
 }
 
 // Asks for a name until it gets a free one. Returns none if the connection should end.
@@ -36,34 +37,35 @@ fn take_seat(edit connection: listener.Connection) -> Seated? {
       continue
     }
 
-    player = state.join(name) catch refusal {
+    place = state.join(:common, name) catch refusal {
       match refusal {
-        :name_taken => {
+        JoinRefusal.name_taken => {
           send(edit connection, "Someone here has that name. Another?\n")
           continue
         }
-        :table_full => {
+        JoinRefusal.table_full => {
           send(edit connection, "The table is full.\n")
           return none
         }
+        TableRefusal(_) => panic("the common table is always open")
       }
     }
 
-    return Seated { player }
+    return Seated { place }
   }
 }
 
-fn play(edit connection: listener.Connection, player: Player) {
+fn play(edit connection: listener.Connection, place: Place) {
   var is_in_long_line = false
   loop {
-    outbox = state.take_outbox(player)
+    outbox = state.take_outbox(place)
     send(edit connection, outbox.text)
     if outbox.has_overflowed { return send(edit connection, "You fell too far behind.\n") }
 
     input = connection.read_line_or(
       max_line_size,
-      state.mail_signal(player),
-      () => state.has_mail(player),
+      state.mail_signal(place.table, place.player),
+      () => state.has_mail(place),
     ) catch :too_long {
       // It's dropped a piece at a time, since skip_line would hold up the mail until it ended.
       connection.skip(max_line_size)
@@ -79,7 +81,7 @@ fn play(edit connection: listener.Connection, player: Player) {
 
     typed = command.parse(line.utf8_lossy())
     if typed is :quit { return send(edit connection, "Goodbye.\n") }
-    state.obey(player, typed)
+    state.obey(place, typed)
   }
 }
 
