@@ -257,11 +257,12 @@ test "a connection with no name is ended by QUIT, a huge line or five minutes of
   })
 }
 
-test "pressing Enter doesn't buy more time to give a name" {
+test "pressing Enter or giving a wrong code doesn't buy more time to sit down" {
+  typed = each("\n", "a b\n")
   with_server(() => {
     _ = receive("loiterer")
     wait(4m)
-    _ = send("loiterer", "\n")
+    _ = send("loiterer", typed)
     wait(1m)
     expect receive("loiterer") == "Come back when you've thought of a name.\r\n"
   })
@@ -270,7 +271,7 @@ test "pressing Enter doesn't buy more time to give a name" {
 table Stall      | typed: Str {
   silence        | ""
   blank_line     | "\n"
-  bad_name       | "a b\n"
+  bad_name       | "a*b\n"
   taken_name     | "ann\n"
   part_of_a_line | "?"
 }
@@ -314,5 +315,140 @@ test "a player who falls too far behind is told so and cut off" {
     _ = await_text("slow", "You fell too far behind.")
     close("slow")
     sit_down(["slow"])
+  })
+}
+
+// Private tables.
+
+const no_such_code = "No table has that code.\r\nWhat's your name?\r\n"
+const no_more_tables = "No more tables can be opened just now.\r\nWhat's your name?\r\n"
+const name_is_taken = "Someone here has that name. Another?\r\n"
+
+// A connection such as "ann-2" is for a second player called ann.
+fn name_of(connection: Str) -> Str { connection.cut('-').0 }
+
+fn code_in(welcome: Str) -> Text {
+  (_, rest) = welcome.cut_text("This table's code is ")
+  (rest else panic("no code was given")).cut(',').0
+}
+
+fn sit_at(code: Str, connections: [Str]) {
+  for connection in connections {
+    name = name_of(connection)
+    welcome = send(connection, "{name} {code}\n")
+    expect welcome.contains("Welcome, {name}.") and code_in(welcome) == code.upper_ascii()
+  }
+}
+
+// The first of them opens a table, and the rest sit there. Returns its code.
+fn open_table(connections: [Str]) -> Text {
+  host = name_of(connections[0])
+  welcome = send(connections[0], "{host} new\n")
+  code = code_in(welcome)
+  expect welcome.contains("Welcome, {host}.")
+  expect welcome.contains("This table's code is {code}, and {host} is the host.\r\n")
+  sit_at(code, connections[1..])
+  code
+}
+
+test "the greeting explains the three answers, and HELP lists START and PAUSE" {
+  with_server(() => {
+    greeting = receive("ann")
+    expect ["<name>  ", "<name> NEW", "<name> <code>"].all(form => greeting.contains(form))
+    sit_down(["ann"])
+    help = send("ann", "HELP\n")
+    expect help.contains("  START  ") and help.contains("  PAUSE  ")
+  })
+}
+
+test "the common table has no code, host, START or PAUSE, and `new` is just a name there" {
+  with_server(() => {
+    sit_down(["ann"])
+    for line in ["START\n", "PAUSE\n"] {
+      expect send("ann", line) == "That's only for a private table.\r\n"
+    }
+
+    expect send("ann", "WHO\n") == "At the table: ann.\r\nWaiting for 2 more players.\r\n"
+    sit_down(["bob", "cat", "new"])
+    expect receive("ann").ends_with("The next round begins in 15s.\r\nnew sits down.\r\n")
+  })
+}
+
+test "the third unknown code ends the connection, whatever came between them" {
+  with_server(() => {
+    sit_down(["ann"])
+    _ = receive("bob")
+    for _ in 0..2 {
+      expect send("bob", "bob QQQQQQ\n") == no_such_code
+      expect send("bob", "ann\n") == name_is_taken
+    }
+
+    reply = write_bytes("bob", "bob QQQQQQ\nbob\n", 1s)
+    expect reply.bytes() == "No table has that code.\r\n" and reply.is_closed()
+    expect receive("ann") == ""
+  })
+}
+
+test "fifty private tables can be open at once, and one that closes makes room" {
+  with_server(() => {
+    codes = List.filled_by(50, i => open_table(["host-{i}"]))
+    expect Set.of(codes).size == 50
+    _ = receive("zed")
+    for _ in 0..4 { expect send("zed", "zed new\n") == no_more_tables }
+    _ = send("host-7", "QUIT\n")
+    expect send("zed", "zed {codes[7]}\n") == no_such_code
+    _ = open_table(["zed"])
+  })
+}
+
+test "only one of several who ask for the last table at once gets it" {
+  with_server(() => {
+    for i in 0..49 { _ = open_table(["host-{i}"]) }
+    replies = simulate(only: [], () => tasks.map_index(3, i => send("zed-{i}", "zed new\n")))
+    expect replies.count(reply => reply.contains("Welcome")) == 1
+    expect replies.count(reply => reply.ends_with(no_more_tables)) == 2
+  })
+}
+
+test "a guest who races the last player's leaving is the host, or finds the table gone" {
+  with_server(() => {
+    code = open_table(["ann"])
+    _ = receive("bob")
+    replies = simulate(only: [], () => tasks.map(["ann", "bob"], name => {
+      send(name, if name == "ann" { "QUIT\n" } else { "bob {code}\n" })
+    }))
+
+    heard = replies[1] + receive("bob")
+    expect heard == no_such_code or heard.ends_with("ann has left.\r\nbob is now the host.\r\n")
+  })
+}
+
+test "after a taken name, a bare one tries the same table until the question is asked again" {
+  with_server(() => {
+    code = open_table(["ann", "bob"])
+    for connection in ["rob", "sam", "tom"] {
+      expect send(connection, "bob {code}\n").ends_with(name_is_taken)
+    }
+
+    expect send("rob", "ann\n") == name_is_taken
+    expect send("rob", "r*b\n").starts_with("A name is")
+    expect code_in(send("rob", "rob\n")) == code
+
+    expect send("sam", "sam QQQQQQ\n") == no_such_code
+    expect send("sam", "sam\n").contains("At the table: sam.\r\nWaiting for 2")
+
+    for name in ["ann", "bob", "rob"] { close(name) }
+    expect send("tom", "tom\n") == no_such_code
+    expect send("tom", "tom\n").contains("At the table: sam, tom.\r\nWaiting for 1")
+  })
+}
+
+// The listener ends a connection that begins as an HTTP request does.
+test "a name that's also an HTTP method can open a table or give a code" {
+  with_server(() => {
+    code = code_in(send("get", "GET NEW\r\n"))
+    for name in ["POST", "PUT", "HEAD", "OPTIONS", "CONNECT"] {
+      expect code_in(send(name, "{name} {code}\r\n")) == code
+    }
   })
 }

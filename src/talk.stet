@@ -1,14 +1,16 @@
-// Handles one connection: it asks for a name, and then passes lines to the game and mail back.
+// Handles one connection: it seats a player, and then passes lines to their game and mail back.
 import net
 import tasks
 import server/listener
+import ./arrival { Arrival }
 import ./command
-import ./player { max_name_size, parse_name }
+import ./player { max_name_size }
 import ./seating { JoinRefusal }
-import ./state { Place, TableRefusal }
+import ./state { Place, TableId, TableRefusal }
 import ./wording
 
 const max_line_size = 1024
+const max_wrong_codes = 3
 const naming_time = 5m
 
 pub const options: listener.Options = listener.Options {
@@ -27,17 +29,24 @@ pub fn handle_connection(edit connection: listener.Connection) {
   play(edit connection, seated.place)
 }
 
-// Asks for a name until it gets a free one. Returns none if the connection should end.
+// Asks until it gets a free name at a table. Returns none if the connection should end.
 fn take_seat(edit connection: listener.Connection) -> Seated? {
+  var table = TableId.common  // where a bare name sits
+  var wrong_codes = 0
   loop {
     line = connection.read_line(max_line_size).utf8_lossy()
     if command.parse(line) is :quit { return none }
-    name = parse_name(line) else {
+    Arrival { name, choice } = arrival.parse(line) else {
       send(edit connection, "A name is 1 to {max_name_size} letters (A to Z) or digits. Yours?\n")
       continue
     }
 
-    place = state.join(:common, name) catch refusal {
+    if choice is :code(code) { table = :private(code) }
+    place = (if choice is :new_table {
+      state.open(name)
+    } else {
+      state.join(table, name)
+    }) catch refusal {
       match refusal {
         JoinRefusal.name_taken => {
           send(edit connection, "Someone here has that name. Another?\n")
@@ -47,8 +56,19 @@ fn take_seat(edit connection: listener.Connection) -> Seated? {
           send(edit connection, "The table is full.\n")
           return none
         }
-        TableRefusal(_) => panic("the common table is always open")
+        TableRefusal.unknown_code => {
+          send(edit connection, "No table has that code.\n")
+          wrong_codes += 1
+          if wrong_codes == max_wrong_codes { return none }
+        }
+        TableRefusal.too_many_tables => {
+          send(edit connection, "No more tables can be opened just now.\n")
+        }
       }
+
+      table = :common
+      send(edit connection, "{wording.question}\n")
+      continue
     }
 
     return Seated { place }

@@ -7,11 +7,17 @@ import ./scores { Scores }
 import ./star { ClueFault, max_letters, min_letters, spell }
 import ./woodcut
 
+pub const question = "What's your name?"
+
 pub const banner = """
     ▟▀▀▙
     ▜▄▄▛~-._.-~( )   WHAT THE STAR HAS LEFT
 
-  What's your name?
+    <name>          sit at the common table, with whoever comes
+    <name> NEW      open a private table, and be its host
+    <name> <code>   sit at the private table that has this code
+
+  {question}
   """
 
 pub const help = """
