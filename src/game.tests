@@ -623,6 +623,8 @@ type Line =
   | wrong_guess
   | junk_guess
   | lean
+  | start
+  | pause
   | clue
   | short_clue
   | long_clue
@@ -642,6 +644,8 @@ type Step =
   | answers(Name, is_right: Bool)
   | comes_or_goes(Name)
   | until_dealt
+  | host_types(Line)
+  | two_start
 
 // Steps alone seldom get past the writing, so these are arranged round by round.
 type Turn { writing: List<Step>, skips_clue: Bool, falling: List<Step> }
@@ -650,7 +654,7 @@ type Turns = List<Turn> where it.size <= 4
 fn steps_of(turns: [Turn]) -> List<Step> {
   turns.flat_map(turn => {
     clue: List<Step> = if turn.skips_clue { [] } else { [:writer_types(:clue), :beats(1)] }
-    [Step.until_dealt] + turn.writing + clue + turn.falling
+    [Step.until_dealt, :two_start] + turn.writing + clue + turn.falling
   })
 }
 
@@ -669,6 +673,13 @@ fn Game.acts_for(self, step: Step) -> List<Act> {
       if @named(name) is some(player) { :leaves(player) } else { :joins(name) },
     ]
     :until_dealt => @acts_until_dealt()
+    :host_types(line) =>
+      @typing(@seating.everyone().first_where(player => player.name == @party?.host), [line])
+    :two_start if @phase is :waiting => {
+      starts = @seating.present().last_items(2).map(player => Act.types(player, :start))
+      starts + List.filled(rest_beats, Act.beat)
+    }
+    :two_start => []
   }
 }
 
@@ -690,7 +701,7 @@ fn Game.acts_until_dealt(self) -> List<Act> {
   }
 
   var ahead = copy self, acts = List<Act>()
-  while ahead.phase is not :gathering {
+  while ahead.phase is not :gathering | :waiting {
     was_resting = ahead.phase is :resting(_)
     ahead.beat()
     acts.push(:beat)
@@ -710,6 +721,14 @@ fn Game.writer(self) -> Player? {
     :falling(round) => round.writer
     :gathering | :waiting | :resting(_) => none
   }
+}
+
+// The common table, or a private one that wren has just opened.
+fn new_game(is_private: Bool, seed: Int = 1) -> Game {
+  if not is_private { return Game(3s, seed) }
+  var game = Game(3s, seed, Party("KXQ7PM", "wren"))
+  _ = game.join("wren")
+  game
 }
 
 // A game, and the secrets that its players type. Every clue has ten letters.
@@ -735,6 +754,8 @@ fn Table.command_for(self, line: Line) -> Command {
     :wrong_guess => :guess(@miss)
     :junk_guess => :guess("{@word},{@miss}")
     :lean => :lean
+    :start => :start
+    :pause => :pause
     :clue => :clue(@clue)
     :short_clue => :clue(@clue[..4])
     :long_clue => :clue(@clue.repeat(5))
@@ -787,8 +808,9 @@ fn Table.read(self, mail: [Mail], reader: Player, has_played: Bool) -> (List<Tex
 // Two tables do the same things, with different words, guesses, shapes of clue and orders of
 // falling. So once what each player has earned is taken out, any leak makes their mail differ.
 test "over whole games, each player is sent what they've earned and no more" (turns: Turns) {
-  var one = Table { game: Game(3s, seed: 1), clue: "$$$$$ $$$$$", miss: "zzz" }
-  var other = Table { game: Game(3s, seed: 2), clue: "&& &&& &&&&&", miss: "qqqqqq" }
+  is_private = each(false, true)
+  var one = Table { game: new_game(is_private, seed: 1), clue: "$$$$$ $$$$$", miss: "zzz" }
+  var other = Table { game: new_game(is_private, seed: 2), clue: "&& &&& &&&&&", miss: "qqqqqq" }
   var earned: Earnings? = none
   for step in steps_of(turns) + [Step.until_dealt] {
     for act in one.game.acts_for(step) {
@@ -851,7 +873,7 @@ fn Table.would_take(self, player: Player, lines: [Line]) -> Bool {
 }
 
 test "WHO offers each player just the moves that they have left" (steps: List<Step>) {
-  var table = Table { game: each(dealt_game(), lit_game()) }
+  var table = Table { game: each(dealt_game(), lit_game(), dealt_party()) }
   for step in steps {
     _ = table.take_step(step)
     for player in table.game.seating.present() {
@@ -928,7 +950,7 @@ fn Ledger.close_round(edit self) -> Text {
 }
 
 test "over whole games, the announced scores are what a plain scorekeeper gets" (turns: Turns) {
-  var table = Table { game: Game(3s, seed: 1) }, ledger = Ledger {}
+  var table = Table { game: new_game(each(false, true)) }, ledger = Ledger {}
   for step in [turns, turns, turns, turns].flat_map(lap => steps_of(lap)) {
     for act in table.game.acts_for(step) {
       before = copy table.game.phase
@@ -987,14 +1009,16 @@ test "those who tie for the most points share the win" {
 }
 
 // A star whose black hole is hal at the front of the line, bob behind two who are away, or ann, who
-// is overdue, behind one who isn't.
+// is overdue, behind one who isn't. In the last, it's hal as a private table's host.
 fn lit_games() -> List<Game> {
   var behind_sleepers = dealt_game(), overdue = dealt_game()
   for name in ["cy", "dee"] { _ = behind_sleepers.join(name) }
   for player in [hal, ann] { behind_sleepers.seating.set_away(player, true) }
   _ = overdue.join("cy")
   for turn in 0..10 { _ = overdue.seating.pick_hole([wren, hal][turn % 2]) }
-  var games: List<Game> = [dealt_game(), behind_sleepers, overdue]
+  var hosted = dealt_party()
+  if edit hosted.party is some(party) { party.hand_over(hal) }
+  var games: List<Game> = [dealt_game(), behind_sleepers, overdue, hosted]
   for edit game in games {
     game.obey(wren, :clue("01234 56789"))
     game.beat()
@@ -1005,7 +1029,7 @@ fn lit_games() -> List<Game> {
 }
 
 expect lit_games().map(game => if game.phase is :falling(round) { round.hole.name } else { "" })
-  == ["hal", "bob", "ann"]
+  == ["hal", "bob", "ann", "hal"]
 
 test "a black hole that has left stays behind those who were ahead of it in WHO's list" {
   var game = copy lit_games()[1]
@@ -1038,7 +1062,7 @@ type Stir = nothing | comes_or_goes | stand_in_types(Line)
 test "until the round ends, the others are sent the same whatever becomes of the black hole" (
   steps: List<(Stir, Step)>,
 ) {
-  var silent = Table { game: lit_games()[each(0..3)] }
+  var silent = Table { game: lit_games()[each(0..4)] }
   var restless = copy silent
   :falling(round) = copy silent.game.phase else panic("no star is lit")
   hole = round.hole
@@ -1079,11 +1103,15 @@ test "until the round ends, the others are sent the same whatever becomes of the
   panic("the round never ended")
 }
 
-// The mail is the same up to the scores, but for one last line if the black hole's name is free.
-// From then on, WHO lists just those who are seated.
+// The mail is the same up to the scores, but for the news at its end if the black hole's name is
+// free. From then on, WHO lists just those who are seated.
 fn expect_same_ending(game: Game, hole: Player, seen: [Mail], expected: [Mail]) {
   names = game.seating.everyone().map(player => player.name)
-  news = if names.has(hole.name) { "" } else { "{hole.name} has left.\n" }
+  var news = if names.has(hole.name) { "" } else { "{hole.name} has left.\n" }
+  if game.party is some(party) and not names.has(hole.name) {
+    news.add("{party.host} is now the host.\n")
+  }
+
   expect game.who_is_here().lines()[0].replace(" (away)", "") == "At the table: {names.join(", ")}."
   for name in names {
     (heard, rest) = texts_for(name, seen).join("\n").cut_text("Scores: ")
@@ -1099,7 +1127,7 @@ fn expect_same_ending(game: Game, hole: Player, seen: [Mail], expected: [Mail]) 
 
 // Each player keeps a list of who is there, from the one that they're given and from the news.
 test "over whole games, the news of who comes and goes adds up to what WHO says" (turns: Turns) {
-  var table = Table { game: Game(3s, seed: 1) }, lists = Map<Player, List<Text>>()
+  var table = Table { game: new_game(each(false, true)) }, lists = Map<Player, List<Text>>()
   for step in [turns, turns, turns].flat_map(lap => steps_of(lap)) {
     for act in table.game.acts_for(step) {
       for item in table.act(act) {
@@ -1122,4 +1150,178 @@ test "over whole games, the news of who comes and goes adds up to what WHO says"
 fn names_in(who: Str) -> List<Text> {
   list = who.lines()[0].trim_prefix("At the table: ").trim_suffix(".").replace(" (away)", "")
   list.split_text(", ").map(name => Text(name))
+}
+
+test "a break that's asked for changes nothing until the round is over" (
+  before: List<Step>,
+  after: List<Step>,
+) {
+  var plain = Table { game: dealt_party() }
+  if each(true, false) {
+    for step in [Step.writer_types(:clue), :beats(1)] { _ = plain.take_step(step) }
+  }
+
+  for step in before.first_items(3) { _ = plain.take_step(step) }
+  [:types(host, _)] = plain.game.acts_for(:host_types(:pause)) else return
+  if plain.game.writer() is none or plain.game.seating.is_away(host) { return }
+  var paused = copy plain
+  expect paused.act(:types(host, :pause))
+    == [Mail { to: host, text: "There'll be a break after this round." }]
+  for step in after + [Step.until_dealt] {
+    for act in plain.game.acts_for(step) {
+      expected = plain.act(act)
+      seen = paused.act(act)
+      if plain.game.writer() is none {
+        expect paused.game.needs_start() and paused.game.scores == plain.game.scores
+        expect paused.game.seating == plain.game.seating
+        expect until_rest(seen) == until_rest(expected)
+        return
+      }
+
+      expect seen == expected and paused.game.phase == plain.game.phase
+    }
+  }
+
+  panic("the round never ended")
+}
+
+fn until_rest(mail: [Mail]) -> List<Mail> {
+  end = mail.find_where(item => {
+    ["calls a break.", "Waiting for ", "The next round"].any(text => item.text.contains(text))
+  })
+
+  copy mail[..end else mail.size]
+}
+
+test "whatever a party has done, any two of three who are present can have a word dealt" (
+  steps: List<Step>,
+) {
+  var table = Table { game: each(new_game(true), dealt_party()) }
+  for step in steps { _ = table.take_step(step) }
+  while table.game.writer() is not none { table.game.beat() }
+  present = table.game.seating.present()
+  if present.size < 3 { return }
+  for one in present {
+    for other in present.filter(player => player != one) {
+      var game = copy table.game
+      for player in [one, other] { game.obey(player, :start) }
+      game.beats(rest_beats)
+      expect game.phase is :writing(_)
+    }
+  }
+}
+
+// A plain keeper of a private table's rules, written from the ticket.
+type Steward {
+  arrivals: List<Text> = ["wren"],  // those who are seated, longest first
+  host: Text = "wren",
+  is_waiting: Bool = true,
+  ready: Set<Text> = Set(),
+  break_caller: Text? = none,
+}
+
+// Returns the answer that the player alone gets, and the news for everyone.
+fn Steward.hear(edit self, name: Str, line: Line, after: Game, is_dealt: Bool) -> (Text, Text) {
+  if line is :start {
+    if not @is_waiting { return ("The game is already going.", "") }
+    if after.seating.present().size < 3 { return ("It takes three to play.", "") }
+    is_new = @ready.add(name)
+    if name != @host and @ready.size < 2 {
+      return ("", if is_new { "{name} is ready." } else { "" })
+    }
+
+    @is_waiting = false
+    @ready = Set()
+  } else if line is :pause {
+    if name != @host { return ("Only the host can do that.", "") }
+    if @is_waiting { return ("The table is already waiting.", "") }
+    @break_caller = Text(name)
+    if is_dealt { return ("There'll be a break after this round.", "") }
+  }
+
+  ("", "")
+}
+
+// Returns the news of any new host, and of any break.
+fn Steward.tidy_up(edit self, after: Game, is_game_over: Bool) -> List<Text> {
+  var news = List<Text>()
+  if after.phase is not :falling(_) and not @arrivals.has(@host) {
+    @host = @arrivals[0]
+    news.push("{@host} is now the host.")
+  }
+
+  if is_game_over { @is_waiting = true }
+  if after.writer() is none and @break_caller.take() is some(caller) {
+    if not is_game_over { news.push("{caller} calls a break.") }
+    @is_waiting = true
+  }
+
+  news
+}
+
+const party_endings: List<Str> = [
+  " is ready.",
+  " is now the host.",
+  " calls a break.",
+  " is already going.",
+  " three to play.",
+  " host can do that.",
+  " is already waiting.",
+  " after this round.",
+]
+
+// Steps alone seldom touch a party's rules, so these are only the ones that do.
+type PartyMove = starts(Name) | pauses(Name) | host_pauses | comes_or_goes(Name) | writes | waits
+
+fn PartyMove.steps(self) -> List<Step> {
+  match self {
+    :starts(name) => [:types(name, :start)]
+    :pauses(name) => [:types(name, :pause)]
+    :host_pauses => [:host_types(:pause)]
+    :comes_or_goes(name) => [:comes_or_goes(name)]
+    :writes => [:two_start, :writer_types(:clue), :beats(1)]
+    :waits => [:until_dealt]
+  }
+}
+
+test "over whole games, a party starts, breaks and changes host as a plain steward says" (
+  moves: List<PartyMove>,
+) {
+  var table = Table { game: new_game(true) }, steward = Steward {}
+  table.game.mail.clear()
+  lap = [Step.until_dealt] + moves.flat_map(move => move.steps())
+  for step in List.filled(8, lap).flat_map(steps => steps) {
+    for act in table.game.acts_for(step) {
+      is_dealt = table.game.writer() is not none
+      mail = table.act(act)
+      game = table.game
+      var answer = "", news = ""
+      match act {
+        :joins(name) => steward.arrivals.push(name.name)
+        :leaves(player) => {
+          steward.arrivals.retain(name => name != player.name)
+          steward.ready.swap_remove(player.name)
+        }
+        :types(player, line) => {
+          heard = steward.hear(player.name, line, game, is_dealt)
+          answer = heard.0
+          news = heard.1
+        }
+        :beat => {}
+      }
+
+      if steward.arrivals.is_empty() { return }  // The table would close.
+      later = steward.tidy_up(game, mail.any(item => item.text.contains("=== Game over")))
+      for name in steward.arrivals {
+        due = ([if act.is_by(name) { answer } else { "" }, news] + later).filter(text => text != "")
+        expect due
+          == texts_for(name, mail).filter(text => party_endings.any(end => text.ends_with(end)))
+      }
+
+      expect game.who_is_here().contains("and {steward.host} is the host.")
+      has_three = game.seating.present().size >= 3
+      expect (game.phase is :waiting) == (steward.is_waiting and has_three)
+      if steward.is_waiting { expect game.phase is :gathering | :waiting }
+    }
+  }
 }

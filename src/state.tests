@@ -66,3 +66,46 @@ test "each table shuffles a deck of its own" {
 
   expect dealt.size == 10 and Set.of(dealt).size > 5
 }
+
+type Spot = Int where 0 <= it <= 2
+type Name = ann | bob | cat | dan
+
+type Step = beat | comes_or_goes(Spot, Name) | types(Spot, Name, Command) | all_type(Spot, Command)
+
+// Beside each table is a game that's alone in the world, and only gets that table's own events.
+test "each table's players are sent just what they would be if there were no other" (
+  steps: List<Step>,
+) {
+  var state = State(3s), tx = Tx.for_test()
+  _ = state.join(edit tx, :common, "keeper")
+  tables = [TableId.common] + List.filled_by(2, _ => state.open(edit tx, "keeper").table)
+  var alone = tables.map(table => copy state.rooms.at(table).game)
+  var seated = Map<(Int, Name), Player>()
+  arrivals = Name.all.flat_map(name => [0, 1, 2].map(spot => Step.comes_or_goes(spot, name)))
+  for step in arrivals + [Step.all_type(1, :start)] + List.filled(5, Step.beat) + steps {
+    match step {
+      :beat => {
+        state.beat(edit tx)
+        for edit game in alone { game.beat() }
+      }
+      :comes_or_goes(spot, name) => if seated.swap_remove((spot, name)) is some(player) {
+        state.leave(edit tx, Place { table: tables[spot], player })
+        alone[spot].leave(player)
+      } else {
+        seated[(spot, name)] = alone[spot].join(name.name)
+        _ = state.join(edit tx, tables[spot], name.name)
+      }
+      :types(spot, _, command) | :all_type(spot, command) => for (at, name), player in seated {
+        if at != spot or (step is :types(_, typist, _) and typist != name) { continue }
+        state.obey(edit tx, Place { table: tables[spot], player }, command)
+        alone[spot].obey(player, command)
+      }
+    }
+
+    mail = List.filled_by(3, spot => alone[spot].take_mail())
+    for (spot, _), player in seated {
+      due = mail[spot].filter(item => item.to == player).map(item => "{item.text}\n").join("")
+      expect state.take_outbox(Place { table: tables[spot], player }).text == due
+    }
+  }
+}
