@@ -1,10 +1,12 @@
 // Plays a round on the built server over real sockets, with a full table and the longest clue.
-// The black hole quits partway through, and someone else takes its seat.
+// The black hole quits partway through, and someone else takes its seat. Then fifty full
+// private tables each play a round at once, and take a break.
 import exec
 import net
 import settings
 
 const table_size = 100
+const private_tables = 50
 const clue = "0 1 2 3 4 5 6 7 8 9 0 1 2 3 4 5 6 7 8 9 0 1 2 3 4 5 6 7 8 9 0 1 2 3 4 5 6 7 8 9"
 
 unique type Client { socket: net.Conn, unread: List<u8> = [] }
@@ -62,6 +64,46 @@ fn play_round(port: net.Port) {
   _ = players[1].read_until("You are the WRITER.")
 }
 
+// Returns its players, with the host first.
+fn fill_private_table(port: net.Port) -> List<Client> {
+  var players: List<Client> = [join(port, "player0 new", "This table's code is ")]
+  code = players[0].read_until(",")
+  for i in 1..table_size {
+    players.push(join(port, "player{i} {code}", "code is {code},"))
+  }
+
+  _ = join(port, "extra {code}", "The table is full.")
+  players
+}
+
+fn play_parties(port: net.Port) {
+  var tables = List.filled_by(private_tables, _ => fill_private_table(port))
+  _ = join(port, "extra new", "No more tables can be opened just now.")
+  for players in tables { players[0].say("START") }
+
+  var words = List<Text>()
+  for at, edit players in tables {
+    _ = players[0].read_until("The secret word is ")
+    words.push(players[0].read_until("."))
+    players[0].say("PAUSE\r\nCLUE {clue[4..]} {at.zero_pad(2)}")
+  }
+
+  for at, edit players in tables {
+    _ = players[1].read_until("39 of 40 letters left")
+    for watcher in players[2..] { watcher.say("LOOK\r\nGUESS {words[at]}") }
+  }
+
+  for at, edit players in tables {
+    for edit player in players {
+      heard = player.read_until("player0 calls a break.\r\nWaiting for player0 to type START.")
+      own_reveal = "The word was {words[at]}, and the clue was: {clue[4..]} {at.zero_pad(2)}"
+      if heard.count("The word was") != 1 or not heard.contains(own_reveal) {
+        panic("a player wasn't sent just their own table's reveal")
+      }
+    }
+  }
+}
+
 fn main() {
   program = Env.get("PROGRAM") else panic("PROGRAM isn't set")
   port = settings.port("PORT") else panic("PORT isn't set")
@@ -71,5 +113,6 @@ fn main() {
   if Exec.stream(server, :output)?.next() is none { panic("the server didn't start") }
 
   play_round(port)
+  play_parties(port)
   if exec.stop(server, :term, 10s) is not :exited(0) { panic("the server didn't stop cleanly") }
 }
