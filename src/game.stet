@@ -52,6 +52,7 @@ pub type Game {
   }
 
 pub fn Game.new(pace: Duration, seed: Int, take party: Party? = none) -> Game {
+  proved require party is none or party?.status is some(:waiting(_))
   claim result.is_settled()
 
   Game { pace, rng: random.new(seed), party }
@@ -181,7 +182,9 @@ fn Game.wake(edit self, player: Player) {
 }
 
 fn Game.carry_out(edit self, player: Player, command: Command) {
-  claim if (old self).is_sound() { @is_in_step_with(old self) }
+  claim if (old self).is_sound() {
+    if command is :start | :pause { @spares_round_of(old self) } else { @is_in_step_with(old self) }
+  }
 
   match command {
     :clue(text) => @write_clue(player, text)
@@ -267,6 +270,8 @@ fn Game.break_or_rest(edit self) {
 fn Game.needs_start(self) -> Bool { @party is some(party) and party.is_waiting() }
 
 fn Game.start(edit self, player: Player) {
+  claim if (old self).is_sound() { @spares_round_of(old self) }
+
   edit party = @party else return @tell(player, wording.only_private)
   if not party.is_waiting() { return @tell(player, "The game is already going.") }
   if @seating.present().size < min_players { return @tell(player, "It takes three to play.") }
@@ -278,6 +283,8 @@ fn Game.start(edit self, player: Player) {
 }
 
 fn Game.pause(edit self, player: Player) {
+  claim if (old self).is_sound() { @spares_round_of(old self) }
+
   edit party = @party else return @tell(player, wording.only_private)
   if player.name != party.host { return @tell(player, "Only the host can do that.") }
   if party.is_waiting() { return @tell(player, "The table is already waiting.") }

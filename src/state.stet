@@ -46,6 +46,8 @@ fn State.new(pace: Duration) -> State {
 }
 
 fn State.add_room(edit self, table: TableId, party: Party?) {
+  proved require party is none or party?.status is some(:waiting(_))
+
   @rooms.put(table, Room { game: Game(@pace, seed: Random.below(Int.max_value()), party) })
 }
 

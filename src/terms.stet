@@ -43,6 +43,19 @@ spec fn Game.is_in_step_with(self, before: Game) -> Bool {
     and identical(@scores, before.scores)
 }
 
+// Whether a START or a PAUSE has left the line, the scores and any round alone, and hasn't added to
+// a countdown.
+spec fn Game.spares_round_of(self, before: Game) -> Bool {
+  @is_sound()
+    and @seating == before.seating
+    and identical(@scores, before.scores)
+    and match before.phase {
+      :gathering | :waiting => @phase is :gathering | :waiting | :resting(_)
+      :resting(_) => @phase is :gathering | :waiting or @phase == before.phase
+      :writing(_) | :falling(_) => identical(@phase, before.phase)
+    }
+}
+
 spec fn Game.is_in_phase_of(self, before: Game) -> Bool {
   match (@phase, before.phase) {
     (:gathering, :gathering) | (:waiting, :waiting) => true

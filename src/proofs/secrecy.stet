@@ -57,6 +57,18 @@ fn Game.told_ending(take self, round: Round) -> Game {
   self
 }
 
+fn Game.hosted(take self) -> Game {
+  @replace_absent_host()
+  self
+}
+
+proof fn new_host_hides(one: Game, other: Game, reader: Player) {
+  require one.looks_like(other)
+  claim if one.hosted() returns a and other.hosted() returns b {
+    hides(one, other, a, b, reader, true)
+  }
+}
+
 fn Game.finished(take self, round: Round) -> Game {
   proved require round.is_over() and @scores is not none
 
@@ -77,7 +89,11 @@ proof fn finish_hides(one: Game, other: Game, round: Round, other_round: Round, 
   alike_rounds_end_alike(round, other_round)
   if not round.has_role(reader) { ending_hides(round, other_round, reader) }
 
-  score_hides(one.told_ending(round), other.told_ending(other_round), round.payouts(), reader)
+  told = one.told_ending(round)
+  other_told = other.told_ending(other_round)
+  prove hides(one, other, told, other_told, reader, not round.has_role(reader))
+  new_host_hides(told, other_told, reader)
+  score_hides(told.hosted(), other_told.hosted(), round.payouts(), reader)
 }
 
 fn Game.settled(take self) -> Game {
