@@ -1,10 +1,10 @@
 // The table: it deals rounds, runs them, and decides what each player is told. It has no clock and
 // no sockets. Time comes in as calls of `beat`, and what it has to say is left in its mail.
-part terms, secrecy, proofs/secrecy
+part terms, starting, secrecy, proofs/secrecy
 
 import random
 import ./command { Command }
-import ./party { Party }
+import ./party { Party, Status }
 import ./player { Player }
 import ./round { Refusal, Round, alike_rounds_end_alike }
 import ./scores { Scores }
@@ -39,7 +39,7 @@ pub type Game {
   mail: List<Mail> = [],
 }
   claim every pub method { @is_settled() }
-  // Nothing that a player does, or fails to do, puts off the next deal.
+  // Nothing that a player does, or fails to do, puts off the next deal, unless the table stops.
   claim every pub method except [beat] {
     old @phase is :gathering | :waiting or @beats_to_deal() <= old @beats_to_deal()
   }
@@ -49,6 +49,14 @@ pub type Game {
   // Points change only as a round ends. `settle` says by how much.
   claim every pub method {
     (old @phase is :falling(_) and @phase is not :falling(_)) or @keeps_scores_of(old self)
+  }
+  // The common table never gets a party, so it never waits for START.
+  claim every pub method { @party?.code == old @party?.code }
+  // But for what's typed, only a game's end stops a party, and nothing starts one.
+  claim every pub method except [obey] { @keeps_status_of(old self) }
+  claim every pub method { @keeps_host_of(old self) }
+  claim every pub method except [join] {
+    if old @has_host() { @has_host() }
   }
 
 pub fn Game.new(pace: Duration, seed: Int, take party: Party? = none) -> Game {
@@ -104,6 +112,17 @@ pub fn Game.obey(edit self, player: Player, command: Command) {
   claim @look_by(player, :types(player, command)) is none
   claim if command is :guess(text) { @verdict(player, text) is none }
 
+  // Only START ends a wait, and only the host's PAUSE calls a break.
+  claim command is :start
+    or (command is :pause and player.name == old @party?.host)
+    or @keeps_status_of(old self)
+  claim if command is :start and not old @needs_start() { @party == old @party }
+
+  // Neither touches a round that has been dealt.
+  claim if command is :start | :pause and old @phase is :writing(_) | :falling(_) {
+    identical(@phase, old @phase) and identical(@scores, old @scores)
+  }
+
   @wake(player)
   @carry_out(player, command)
   @settle()
@@ -158,6 +177,10 @@ fn Game.unseat(edit self, player: Player) {
 }
 
 fn Game.replace_absent_host(edit self) {
+  claim if @party is some(party) and party.host != old @party?.host {
+    party.host == @seating.longest_seated()?.name
+  }
+
   edit party = @party else return
   if @seating.has_name(party.host) { return }
   heir = @seating.longest_seated() else return
@@ -174,6 +197,8 @@ fn Game.is_kept_quiet(self, name: Str) -> Bool {
 
 fn Game.wake(edit self, player: Player) {
   claim if (old self).is_sound() { @is_sound() }
+  claim if not old @seating.is_away(player) { identical(self, old self) }
+  claim every name: Text { @seating.has_name(name) == old @seating.has_name(name) }
 
   if @seating.is_away(player) {
     @seating.set_away(player, false)
@@ -203,6 +228,7 @@ fn Game.carry_out(edit self, player: Player, command: Command) {
 fn Game.advance(edit self) {
   proved require @is_settled()
   claim @is_sound()
+  claim if old @has_host() { @has_host() }
 
   match copy @phase {
     :gathering | :waiting => {}
@@ -219,7 +245,9 @@ fn Game.advance(edit self) {
 fn Game.settle(edit self) {
   proved require @is_sound()
   claim @is_settled() and @seating == old @seating
-  claim if (old self).is_settled() { identical(self, old self) }
+  claim if (old self).is_settled() or @phase is :falling(_) { identical(self, old self) }
+  claim @party?.code == old @party?.code and @keeps_status_of(old self)
+  claim @keeps_host_of(old self) and if old @has_host() { @has_host() }
   claim if old @phase is :falling(round) and round.is_over() {
     @has_paid(old self, round) and @phase is :gathering | :waiting | :resting(_)
   } else {

@@ -29,6 +29,12 @@ pub fn Party.new(code: Str, host: Str) -> Party { Party { code, host } }
 pub fn Party.is_waiting(self) -> Bool { @status is :waiting(_) }
 
 pub fn Party.start(edit self, player: Player) -> StartOutcome {
+  proved require @is_waiting()
+  claim (result is :begins)
+    == (player.name == @host or (old @status is :waiting(some(other)) and other != player))
+  claim (result is :already_ready) == (player.name != @host and old @status == :waiting(player))
+  claim @status == if result is :begins { Status.going } else { Status.waiting(player) }
+
   :waiting(ready) = copy @status else panic("the party isn't waiting")
   if player.name == @host or (ready is some(other) and other != player) {
     @status = :going

@@ -79,6 +79,11 @@ pub fn Seating.present(self) -> List<Player> {
 
 // Ids are given out in order, and the line isn't in that order once it has moved.
 pub fn Seating.longest_seated(self) -> Player? {
+  claim (result is none) == @seats.is_empty()
+  claim if result is some(first) {
+    @has(first) and every seat in @seats { first.id <= seat.player.id }
+  }
+
   @seats.min_by(seat => seat.player.id).map(seat => seat.player)
 }
 
@@ -133,6 +138,7 @@ pub fn Seating.end_turn(edit self, writer: Player) {
   claim @seats == old (@seats.without(@place(writer)) + [@seats[@place(writer)]])
   claim @present().size == old @present().size
   claim every player: Player { @has(player) == old @has(player) }
+  claim every name: Text { @has_name(name) == old @has_name(name) }
 
   // Everyone who was behind them moves up, so their turn comes.
   claim every player in old @everyone() {

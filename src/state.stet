@@ -52,6 +52,11 @@ fn State.add_room(edit self, table: TableId, party: Party?) {
 }
 
 fn State.open(edit self, edit tx: Tx, host: Str) -> Place {
+  claim fails == (old @rooms.size() > 50)
+  claim if succeeds {
+    not (old @rooms).has(result.table) and @only_changes(result.table, old self)
+  }
+
   // One of the rooms is the common table's.
   if @rooms.size() - 1 >= max_private_tables { fail TableRefusal.too_many_tables }
   var code = party.random_code()
@@ -61,6 +66,9 @@ fn State.open(edit self, edit tx: Tx, host: Str) -> Place {
 }
 
 fn State.join(edit self, edit tx: Tx, table: TableId, name: Str) -> Place {
+  claim @only_changes(table, old self)
+  claim if succeeds { result.table == table and (old @rooms).has(table) }
+
   edit room = @rooms.get_to_edit(table) else fail TableRefusal.unknown_code
   player = room.game.join(name)
   room.outboxes.put(player.id, Outbox {})
@@ -69,6 +77,8 @@ fn State.join(edit self, edit tx: Tx, table: TableId, name: Str) -> Place {
 }
 
 fn State.leave(edit self, edit tx: Tx, place: Place) {
+  claim @only_changes(place.table, old self)
+
   edit room = @rooms.at_to_edit(place.table)
   room.game.leave(place.player)
   room.deliver_mail(edit tx, place.table)
@@ -77,6 +87,8 @@ fn State.leave(edit self, edit tx: Tx, place: Place) {
 }
 
 fn State.obey(edit self, edit tx: Tx, place: Place, command: Command) {
+  claim @only_changes(place.table, old self)
+
   edit room = @rooms.at_to_edit(place.table)
   room.game.obey(place.player, command)
   room.deliver_mail(edit tx, place.table)
@@ -91,7 +103,17 @@ fn State.beat(edit self, edit tx: Tx) {
 }
 
 fn State.take_outbox(edit self, place: Place) -> Outbox {
+  claim @only_changes(place.table, old self)
+  claim (old @rooms).get(place.table)?.outboxes.get(place.player.id) == result
+
   replace(edit @rooms.at_to_edit(place.table).outboxes.at_to_edit(place.player.id), Outbox {})
+}
+
+// Whether every other table's game and outboxes are just as they were.
+spec fn State.only_changes(self, table: TableId, before: State) -> Bool {
+  every other: TableId {
+    other == table or identical(@rooms.get(other), before.rooms.get(other))
+  }
 }
 
 fn Room.deliver_mail(edit self, edit tx: Tx, table: TableId) {

@@ -34,11 +34,12 @@ spec fn Game.follows_party(self) -> Bool {
   }
 }
 
-// Whether a player's move has left the countdown, the line and the scores alone.
+// Whether a player's move has left the countdown, the party, the line and the scores alone.
 spec fn Game.is_in_step_with(self, before: Game) -> Bool {
   @is_sound()
     and @beats_to_deal() <= before.beats_to_deal()
     and @is_in_phase_of(before)
+    and @party == before.party
     and @seating == before.seating
     and identical(@scores, before.scores)
 }
@@ -78,6 +79,30 @@ spec fn Game.gives_no_move_back(self, before: Game) -> Bool {
         else => true
       }
   }
+}
+
+// A party that's waiting goes on waiting, and a break that's due is still due or has begun. One
+// that's playing stops only as its game ends.
+spec fn Game.keeps_status_of(self, before: Game) -> Bool {
+  match (before.party?.status, @party?.status) {
+    (none, none) | (some(:going), some(:going)) => true
+    (some(:going), some(:waiting(_))) => before.phase is :falling(_) and @scores is none
+    (some(:waiting(_)) | some(:break_due(_)), some(:waiting(_))) => true
+    (some(:break_due(asked)), some(:break_due(caller))) => caller == asked
+    else => false
+  }
+}
+
+// A host is only replaced when nobody seated has their name, and never while a star is lit.
+spec fn Game.keeps_host_of(self, before: Game) -> Bool {
+  some(earlier) = before.party else return true
+  @party?.host == earlier.host
+    or (not @seating.has_name(earlier.host) and @phase is not :falling(_))
+}
+
+spec fn Game.has_host(self) -> Bool {
+  some(party) = @party else return true
+  @seating.has_name(party.host) or @phase is :falling(_) or @seating.everyone().is_empty()
 }
 
 // A game starts with no points, and they last until it ends or the table empties.
