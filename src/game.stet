@@ -117,6 +117,14 @@ pub fn Game.obey(edit self, player: Player, command: Command) {
     or (command is :pause and player.name == old @party?.host)
     or @keeps_status_of(old self)
   claim if command is :start and not old @needs_start() { @party == old @party }
+  claim if command is :pause and player.name == old @party?.host {
+    @party?.status is some(:waiting(_) | :break_due(_))
+  }
+
+  // One guest can't end a wait alone.
+  claim if old @party is some(party) and party.status is :waiting(ready) {
+    player.name == party.host or (ready is some(other) and other != player) or @needs_start()
+  }
 
   // Neither touches a round that has been dealt.
   claim if command is :start | :pause and old @phase is :writing(_) | :falling(_) {

@@ -13,6 +13,8 @@ pub proof fn two_can_always_start(game: Game, one: Player, other: Player) {
   }
 
   start_counts(game, one)
+
+  // If that one only made its player ready, this one is the second.
   if game.after(:types(one, :start)) returns first { start_counts(first, other) }
 }
 
