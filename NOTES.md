@@ -1,9 +1,10 @@
 # Notes
 
 ## Open questions
-- A guest who is ready may then become the host. Should their earlier START begin the countdown? As
-  built it doesn't, since they typed it as a guest. They stay ready, so one more START from anyone,
-  themselves included, begins it.
+- Should LAST show the whole reveal to someone who didn't play that round? Its ticket makes no
+  exception for them, but doesn't lift rule 2 either, so rule 2 stands. A latecomer, a player who
+  was away, and one who has dropped and come back get the round's number and its headline alone,
+  as they would have when it ended. A name is no proof of having played, since anyone can take it.
 
 ## Rules that must always hold
 These hold at every table.
@@ -30,6 +31,10 @@ These hold at every table.
 10. Nothing said or done at one table is ever sent to another, or changes its game. Nobody sits at a
     private table without opening it or giving its code.
 11. A break never changes a round that has been dealt.
+12. LAST's answer goes only to the player who typed it. It spends no look or guess, and changes no
+    score.
+13. LAST shows a round as it ended. Later play doesn't alter it, and nor does another player's
+    leaving.
 
 ## Other rules that a player would notice
 - A name is 1 to 16 ASCII letters or digits, shown in lower case, and a player has to sit down
@@ -73,10 +78,15 @@ These hold at every table.
   is called off because others left, they keep their place, and get a new word.
 - A writer who runs out of time gets no roles until they send any line.
 - The countdown to a round takes 15 seconds.
+- A round that's called off, or whose writer runs out of time, doesn't replace the one that LAST
+  shows. A game's final round is kept until the next game's first has finished. A table forgets its
+  last round when it empties.
 - A waiting table tells everyone whose START it's waiting for when the wait begins, when a third
   player is present, and when its host changes. With fewer than three, it says how many it lacks.
 - A guest stays ready if the table runs short of players. If they type START again, they alone are
   told what the table is waiting for.
+- A guest who is ready and then becomes the host stays ready. Their earlier START doesn't begin the
+  countdown, and one more from anyone, themselves included, does.
 - A started table that's short of players isn't waiting, so its host can call a break.
 - A break is announced in the name of the host who last asked for it, even if they've since left.
   START doesn't take back a break that's still to come.
