@@ -546,6 +546,22 @@ test "two guests can start without a silent host" {
   })
 }
 
+test "a ready guest's START doesn't begin the countdown when he becomes the host" {
+  with_server(() => {
+    _ = open_table(four)
+    _ = send("bob", "START\n")
+    catch_up(four)
+    _ = send("ann", "QUIT\n")
+    wait(1m)
+    for name in four[1..] {
+      expect receive(name)
+        == "ann has left.\r\nbob is now the host.\r\nWaiting for bob to type START.\r\n"
+    }
+
+    expect send("cat", "START\n") == countdown
+  })
+}
+
 test "when everyone types START at once, there's one countdown" {
   with_server(() => {
     _ = open_table(four)
