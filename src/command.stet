@@ -8,6 +8,7 @@ pub type Command =
   | start
   | pause
   | who
+  | last
   | help
   | quit
   | blank
@@ -23,6 +24,7 @@ pub fn parse(line: Str) -> Command {
     ("start", none) => :start
     ("pause", none) => :pause
     ("who", none) => :who
+    ("last", none) => :last
     ("help", none) => :help
     ("quit", none) => :quit
     ("", none) => :blank
@@ -31,7 +33,8 @@ pub fn parse(line: Str) -> Command {
 }
 
 expect parse(each("WHO", " who ", "Who")) == :who
+expect parse(each("LAST", " last ", "Last")) == :last
 expect parse("Clue Who am I?") == :clue("Who am I?")
 expect parse("GUESS light house") == :guess("light house")
 expect parse("  ") == :blank
-expect parse(each("dance", "who is it")) == :unknown
+expect parse(each("dance", "who is it", "LAST 2")) == :unknown

@@ -27,6 +27,9 @@ type Draft { writer: Player, word: Text, beats_left: Size = writing_beats, star:
 // until it's started. Each other phase runs out by itself, so nobody can hold up the table.
 type Phase = gathering | waiting | resting(beats_left: Size) | writing(Draft) | falling(Round)
 
+// A round as it ended, which was `number` of its game's `rounds`.
+type Finished { round: Round, number: Size, rounds: Size }
+
 pub type Game {
   pace: Duration,  // how long a beat is, for telling players their time
   rng: random.Rng,
@@ -35,7 +38,8 @@ pub type Game {
   seating: Seating = Seating(),
   scores: Scores? = none,  // none between games
   phase: Phase = :gathering,
-  ahead_of_hole: List<Player> = [],  // in the line, as the latest star began to fall
+  ahead_of_hole: List<Player> = [],      // in the line, as the latest star began to fall
+  last_round: Frozen<Finished>? = none,  // frozen, since every change to a table copies its Game
   mail: List<Mail> = [],
 }
   claim every pub method { @is_settled() }
@@ -102,7 +106,12 @@ pub fn Game.leave(edit self, player: Player) {
 
   @unseat(player)
   @settle()
-  if @seating.everyone().is_empty() { @scores = none }  // The next party starts afresh.
+
+  // The next party starts afresh.
+  if @seating.everyone().is_empty() {
+    @scores = none
+    @last_round = none
+  }
 }
 
 pub fn Game.obey(edit self, player: Player, command: Command) {
@@ -227,6 +236,7 @@ fn Game.carry_out(edit self, player: Player, command: Command) {
     :start => @start(player)
     :pause => @pause(player)
     :who => @tell(player, "{@who_is_here()}\n{@situation(player)}")
+    :last => @tell(player, @recap(player))
     :help => @tell(player, wording.help)
     :unknown => @tell(player, "That isn't a command. HELP lists them.")
     :blank | :quit => {}  // The connection ends itself after QUIT, and then calls `leave`.
@@ -505,11 +515,10 @@ fn Game.finish(edit self, round: Round) {
   proved require round.is_over() and @scores is not none
   claim never panics except [Scores.add_round, Scores.standings]
 
-  payouts = round.payouts()
   @tell_ending(round)
   @tell_if_gone(round.hole)
   @replace_absent_host()
-  @score(payouts)
+  @score(round)
 }
 
 fn Game.tell_ending(edit self, round: Round) {
@@ -523,9 +532,13 @@ fn Game.tell_if_gone(edit self, hole: Player) {
   if not @seating.has_name(hole.name) { @tell_everyone(wording.departure(hole)) }
 }
 
-fn Game.score(edit self, payouts: [(Player, Int)]) {
+// Counts a finished round in the scores, and keeps it for LAST.
+fn Game.score(edit self, round: Round) {
+  proved require round.is_over()
+
   edit scores = @scores else panic("a round was dealt without a score")
-  scores.add_round(payouts)
+  scores.add_round(round.payouts())
+  @last_round = Frozen.of(Finished { round, number: scores.played, rounds: scores.rounds })
   if scores.is_final() {
     @tell_everyone(wording.game_over(scores))
     @scores = none
@@ -548,6 +561,12 @@ fn Game.who_is_here(self) -> Text {
   if @party is some(party) { text.add("\n{wording.code_and_host(party)}") }
   if @scores is some(scores) and scores.played > 0 { text.add("\n{wording.standings(scores)}") }
   text
+}
+
+// The last round's ending, which holds its secrets only if this player had a role in it.
+fn Game.recap(self, player: Player) -> Text {
+  last = @last_round else return "There's no round to show."
+  "Round {last.number} of {last.rounds} ended like this:{wording.ending(last.round, player)}"
 }
 
 // What's going on, and what this player should do about it.

@@ -613,6 +613,64 @@ test "a break that would follow a game's last round is just the usual wait" {
   expect game.heard(hal).contains("=== Round 2 of 8 ===")
 }
 
+// The last round.
+
+const no_round = "There's no round to show."
+const first_headline = "Round 1 of 8 ended like this:\nTHE BLACK HOLE HAS THE WORD."
+
+const first_recap = """
+  {first_headline}
+  The word was APPLE, and the clue was: CIDER FRUIT
+      +0  wren wrote it
+    +100  hal was the black hole, and guessed APPLE
+      +0  ann was swallowed
+      +0  bob was swallowed
+  """
+
+test "LAST shows a round only once it has finished, and only to the player who asks" {
+  var game = lit_game()
+  asker = each(wren, hal, ann)
+  expect game.say(asker, "last") == no_round
+  _ = game.say(hal, "guess apple")
+  game.mail.clear()
+  expect game.say(asker, "last") == first_recap
+  expect game.mail.is_empty()
+}
+
+test "LAST gives just the headline to anyone who didn't play, even under a player's name" {
+  var game = dealt_game()
+  sleeper = game.join("cy")
+  game.seating.set_away(sleeper, true)
+  _ = game.say(wren, "clue cider fruit")
+  game.beat()
+  during = game.join("dee")
+  _ = game.say(hal, "guess apple")
+  after = game.join("eve")
+  game.leave(ann)
+  again = game.join("ann")
+  for player in [sleeper, during, after, again] {
+    news = if player == sleeper { "cy is back.\n" } else { "" }
+    expect game.say(player, "last") == news + first_headline
+  }
+
+  expect game.say(bob, "last") == first_recap
+}
+
+test "a table keeps its last round until its last player leaves" {
+  var game = lit_game()
+  _ = game.say(hal, "guess apple")
+  for player in [wren, hal, ann] { game.leave(player) }
+  expect game.say(bob, "last") == first_recap
+  game.leave(bob)
+  expect game.say(game.join("bob"), "last") == no_round
+}
+
+test "a round that ends because the table empties isn't kept" {
+  var game = lit_game()
+  for player in [wren, hal, ann, bob] { game.leave(player) }
+  expect game.say(game.join("bob"), "last") == no_round
+}
+
 // Generated play.
 
 type Name = wren | hal | ann | bob | cy

@@ -31,6 +31,7 @@ pub const help = """
     GUESS <word>   a watcher after looking, or the black hole: one try
     LEAN           the black hole: bluff. A wrong guess looks just the same
     WHO            see who is here, the scores, and what's going on
+    LAST           see again how the last round ended
     START          at a private table: the host, or any two, begin play
     PAUSE          at a private table: the host calls a break between rounds
     HELP, QUIT

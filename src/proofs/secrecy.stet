@@ -39,16 +39,21 @@ proof fn ending_hides(one: Round, other: Round, reader: Player) {
 
 // The end of a phase.
 
-fn Game.scored(take self, payouts: [(Player, Int)]) -> Game {
-  @score(payouts)
+fn Game.scored(take self, round: Round) -> Game {
+  proved require round.is_over()
+
+  @score(round)
   self
 }
 
-proof fn score_hides(one: Game, other: Game, payouts: [(Player, Int)], reader: Player) {
-  require one.looks_like(other)
-  claim if one.scored(payouts) returns a and other.scored(payouts) returns b {
+proof fn score_hides(one: Game, other: Game, round: Round, other_round: Round, reader: Player) {
+  require one.looks_like(other), round.looks_like(other_round)
+  require round.is_over(), other_round.is_over()
+  claim if one.scored(round) returns a and other.scored(other_round) returns b {
     hides(one, other, a, b, reader, true)
   }
+
+  alike_rounds_end_alike(round, other_round)
 }
 
 fn Game.told_ending(take self, round: Round) -> Game {
@@ -93,7 +98,7 @@ proof fn finish_hides(one: Game, other: Game, round: Round, other_round: Round, 
   other_told = other.told_ending(other_round)
   prove hides(one, other, told, other_told, reader, not round.has_role(reader))
   new_host_hides(told, other_told, reader)
-  score_hides(told.hosted(), other_told.hosted(), round.payouts(), reader)
+  score_hides(told.hosted(), other_told.hosted(), round, other_round, reader)
 }
 
 fn Game.settled(take self) -> Game {
