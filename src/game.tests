@@ -689,6 +689,7 @@ type Line =
   | odd_clue
   | giveaway_clue
   | who
+  | last
   | help
   | junk
 
@@ -790,10 +791,17 @@ fn new_game(is_private: Bool, seed: Int = 1) -> Game {
 }
 
 // A game, and the secrets that its players type. Every clue has ten letters.
-type Table { game: Game, clue: Text = "01234 56789", miss: Text = "pear", word: Text = "apple" }
+type Table {
+  game: Game,
+  clue: Text = "01234 56789",
+  miss: Text = "pear",
+  word: Text = "apple",
+  revealed_word: Text = "",  // of the last round that finished
+}
 
 // Returns the mail that it sends.
 fn Table.act(edit self, act: Act) -> List<Mail> {
+  was_lit = @game.phase is :falling(_)
   match act {
     :beat => @game.beat()
     :joins(name) => _ = @game.join(name.name)
@@ -802,6 +810,7 @@ fn Table.act(edit self, act: Act) -> List<Mail> {
   }
 
   if @game.phase is :writing(draft) { @word = draft.word }
+  if was_lit and @game.phase is not :falling(_) { @revealed_word = @word }
   @game.take_mail()
 }
 
@@ -820,6 +829,7 @@ fn Table.command_for(self, line: Line) -> Command {
     :odd_clue => :clue("{@clue} é")
     :giveaway_clue => :clue("{@clue} {@word}")
     :who => :who
+    :last => :last
     :help => :help
     :junk => :unknown
   }
@@ -834,11 +844,14 @@ fn Table.take_step(edit self, step: Step) -> List<Mail> {
 // What the players of a lit round have earned, worked out from what they did.
 type Earnings { hole: Player, players: Set<Player>, may_look: Set<Player>, fallen: Int = 0 }
 
-// Hides the word from its writer's mail, and a round's secrets from the mail that ends it.
+// Hides the word from its writer's mail, and a round's secrets from the mail that reveals them.
 fn Table.masked(self, text: Str, is_writing: Bool, has_played: Bool) -> Text {
-  word = @word.upper_ascii()
-  if is_writing { return text.replace("The secret word is {word}.", "(word)") }
-  if not has_played { return Text(text) }
+  if not has_played {
+    assignment = "The secret word is {@word.upper_ascii()}."
+    return if is_writing { text.replace(assignment, "(word)") } else { Text(text) }
+  }
+
+  word = @revealed_word.upper_ascii()
   text
     .replace("The word was {word}, and the clue was: {@clue}", "(reveal)")
     .replace("guessed {word}", "(hit)")
@@ -870,14 +883,19 @@ test "over whole games, each player is sent what they've earned and no more" (tu
   var one = Table { game: new_game(is_private, seed: 1), clue: "$$$$$ $$$$$", miss: "zzz" }
   var other = Table { game: new_game(is_private, seed: 2), clue: "&& &&& &&&&&", miss: "qqqqqq" }
   var earned: Earnings? = none
+  var played_last = Set<Player>()
   for step in steps_of(turns) + [Step.until_dealt] {
     for act in one.game.acts_for(step) {
       present = Set.of(one.game.seating.present())
       mail = one.act(act)
       other_mail = other.act(act)
       var played = Set<Player>(), shown = Map<Player, Int>()
+      if act is :types(player, :last) and played_last.has(player) { played.add(player) }
       if one.game.phase is not :falling(_) {
-        if earned.take() is some(ended) { played = ended.players }
+        if earned.take() is some(ended) {
+          played = copy ended.players
+          played_last = ended.players
+        }
       } else if edit earned is some(round) {
         if act is :beat {
           round.fallen = min(round.fallen + 1, 10)
@@ -1380,6 +1398,51 @@ test "over whole games, a party starts, breaks and changes host as a plain stewa
       has_three = game.seating.present().size >= 3
       expect (game.phase is :waiting) == (steward.is_waiting and has_three)
       if steward.is_waiting { expect game.phase is :gathering | :waiting }
+    }
+  }
+}
+
+// What LAST should say, worked out from what the players were sent.
+type Memory {
+  heading: Text = "",                 // of the latest deal, as in "Round 2 of 8"
+  recaps: Map<Player, Text> = Map(),  // for those who were seated as the last round ended
+  for_newcomers: Text = no_round,
+}
+
+fn Memory.note(edit self, mail: [Mail]) {
+  for item in mail {
+    if item.text.starts_with("\n=== Round ") {
+      @heading = item.text.trim_prefix("\n=== ").trim_suffix(" ===")
+    } else if headlines.any(headline => item.text.starts_with("\n{headline}")) {
+      @recaps[item.to] = "{@heading} ended like this:{item.text}"
+      @for_newcomers = @recaps[item.to].lines()[..2].join("\n")
+    }
+  }
+}
+
+const headlines: List<Str> = ["THE BLACK HOLE HAS", "Nobody is left waiting", "The star has gone"]
+
+test "over whole games, LAST repeats what its player was sent, and does nothing else" (
+  turns: Turns,
+) {
+  var table = Table { game: new_game(each(false, true)) }, memory = Memory {}
+  for step in [turns, turns, turns, turns].flat_map(lap => steps_of(lap)) {
+    for act in table.game.acts_for(step) {
+      memory.note(table.act(act))
+      if table.game.seating.everyone().is_empty() { memory = Memory {} }
+    }
+
+    for player in table.game.seating.everyone() {
+      answer = Mail { to: player, text: memory.recaps.get(player) else memory.for_newcomers }
+
+      // But for its answer, it does just what pressing Enter does.
+      var asked = copy table.game, entered = copy table.game
+      asked.obey(player, :last)
+      entered.obey(player, :blank)
+      expect asked.mail.count(item => item == answer) == 1
+      asked.mail.retain(item => item != answer)
+      expect asked.mail == entered.mail and asked.phase == entered.phase
+      expect asked.scores == table.game.scores and asked.seating == entered.seating
     }
   }
 }

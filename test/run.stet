@@ -1,6 +1,6 @@
 // Plays a round on the built server over real sockets, with a full table and the longest clue.
 // The black hole quits partway through, and someone else takes its seat. Then fifty full
-// private tables each play a round at once, and take a break.
+// private tables each play a round at once, and take a break in which everyone types LAST.
 import exec
 import net
 import settings
@@ -99,6 +99,14 @@ fn play_parties(port: net.Port) {
       own_reveal = "The word was {words[at]}, and the clue was: {clue[4..]} {at.zero_pad(2)}"
       if heard.count("The word was") != 1 or not heard.contains(own_reveal) {
         panic("a player wasn't sent just their own table's reveal")
+      }
+
+      player.say("LAST\r\nWHO")
+      between = player.read_until("Round 1 of {table_size} ended like this:")
+      recap = player.read_until("At the table: ")
+      if not between.is_blank() { panic("a player was sent something for another's LAST") }
+      if not recap.contains(own_reveal) or not heard.contains("\r\n{recap}Scores: ") {
+        panic("LAST didn't repeat the reveal")
       }
     }
   }
