@@ -35,6 +35,7 @@ pub proof fn nobody_is_sent_unearned_text(
     earns_same = one.on_show_to(reader) == other.on_show_to(reader)
       and a.on_show_to(reader) == b.on_show_to(reader)
       and one.look_by(reader, event) == other.look_by(reader, event)
+      and identical(one.recalled_by(reader, event), other.recalled_by(reader, event))
     hides(one, other, a, b, reader, earns_same and not has_played_out(one, a, reader))
   }
 
@@ -58,13 +59,18 @@ spec fn Game.sent_same(self, other: Game, reader: Player) -> Bool {
   sent_to(reader, @mail) == sent_to(reader, other.mail)
 }
 
-// This leaves out the deck, the random numbers and the secrets of the round, which may all differ.
+// This leaves out the deck, the random numbers and the secrets of each round, which may all differ.
 spec fn Game.looks_like(self, other: Game) -> Bool {
   @pace == other.pace
     and @party == other.party
     and identical(@seating, other.seating)
     and @ahead_of_hole == other.ahead_of_hole
     and identical(@scores, other.scores)
+    and match (@last_round, other.last_round) {
+      (some(last), some(other_last)) => last.value.looks_like(other_last.value)
+      (none, none) => true
+      else => false
+    }
     and match (@phase, other.phase) {
       (:gathering, :gathering) | (:waiting, :waiting) => true
       (:resting(beats), :resting(other_beats)) => beats == other_beats
@@ -80,6 +86,10 @@ spec fn Draft.looks_like(self, other: Draft) -> Bool {
     (none, none) => true
     else => false
   }
+}
+
+spec fn Finished.looks_like(self, other: Finished) -> Bool {
+  @number == other.number and @rounds == other.rounds and @round.looks_like(other.round)
 }
 
 // The writer earns the word. The black hole earns the fallen letters, and knows if it has guessed.
@@ -99,6 +109,12 @@ spec fn Game.look_by(self, reader: Player, event: Event) -> [Mark]? {
   :falling(round) = @phase else return none
   is_look = event == :types(reader, :look) and round.watchers.get(reader) is some(:holding)
   if is_look { round.remains() } else { none }
+}
+
+// LAST earns all of the last finished round, for someone who had a role in it.
+spec fn Game.recalled_by(self, reader: Player, event: Event) -> Round? {
+  last = try @last_round
+  if event == :types(reader, :last) and last.round.has_role(reader) { last.round } else { none }
 }
 
 spec fn has_played_out(before: Game, after: Game, reader: Player) -> Bool {

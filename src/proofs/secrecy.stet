@@ -264,6 +264,29 @@ proof fn watcher_guess_hides(
   }
 }
 
+proof fn last_hides(one: Game, other: Game, player: Player, reader: Player) {
+  require one.looks_like(other)
+  claim if one.carried_out(player, :last) returns a and other.carried_out(player, :last) returns b {
+    hides(
+      one,
+      other,
+      a,
+      b,
+      reader,
+      identical(
+        one.recalled_by(reader, :types(player, :last)),
+        other.recalled_by(reader, :types(player, :last)),
+      ),
+    )
+  }
+
+  if one.last_round is some(last)
+      and other.last_round is some(other_last)
+      and not last.round.has_role(player) {
+    ending_hides(last.round, other_last.round, player)
+  }
+}
+
 proof fn carry_out_hides(
   one: Game,
   other: Game,
@@ -284,7 +307,11 @@ proof fn carry_out_hides(
       reader,
       one.on_show_to(reader) == other.on_show_to(reader)
         and one.look_by(reader, :types(player, command))
-          == other.look_by(reader, :types(player, command)),
+          == other.look_by(reader, :types(player, command))
+        and identical(
+          one.recalled_by(reader, :types(player, command)),
+          other.recalled_by(reader, :types(player, command)),
+        ),
     )
   } by {
     cases command
@@ -295,6 +322,7 @@ proof fn carry_out_hides(
   }
 
   if command is :look { look_hides(one, other, player, reader) }
+  if command is :last { last_hides(one, other, player, reader) }
   if command is :guess(text)
       and other_command is :guess(other_text)
       and one.phase is :falling(round) {
@@ -329,6 +357,10 @@ proof fn obey_hides(
       one.on_show_to(reader) == other.on_show_to(reader)
         and one.look_by(reader, :types(player, command))
           == other.look_by(reader, :types(player, command))
+        and identical(
+          one.recalled_by(reader, :types(player, command)),
+          other.recalled_by(reader, :types(player, command)),
+        )
         and not has_played_out(one, a, reader),
     )
   }
