@@ -1,6 +1,6 @@
 // The table: it deals rounds, runs them, and decides what each player is told. It has no clock and
 // no sockets. Time comes in as calls of `beat`, and what it has to say is left in its mail.
-part terms, starting, secrecy, proofs/secrecy
+part terms, starting, recalling, secrecy, proofs/secrecy
 
 import random
 import ./command { Command }
@@ -54,6 +54,10 @@ pub type Game {
   claim every pub method {
     (old @phase is :falling(_) and @phase is not :falling(_)) or @keeps_scores_of(old self)
   }
+  // The last round is replaced only as a lit one ends, and `settle` says by what.
+  claim every pub method {
+    (old @phase is :falling(_) and @phase is not :falling(_)) or @keeps_last_round_of(old self)
+  }
   // The common table never gets a party, so it never waits for START.
   claim every pub method { @party?.code == old @party?.code }
   // But for what's typed, only a game's end stops a party, and nothing starts one.
@@ -99,6 +103,7 @@ pub fn Game.join(edit self, name: Str) -> Player fails JoinRefusal {
 
 pub fn Game.leave(edit self, player: Player) {
   proved require @is_settled()
+  claim if @seating.everyone().is_empty() { @last_round is none }
 
   // A panic here would keep the seat taken for good.
   claim never panics except [Scores.add_round, Scores.standings]
@@ -138,6 +143,11 @@ pub fn Game.obey(edit self, player: Player, command: Command) {
   // Neither touches a round that has been dealt.
   claim if command is :start | :pause and old @phase is :writing(_) | :falling(_) {
     identical(@phase, old @phase) and identical(@scores, old @scores)
+  }
+
+  // LAST spends no look or guess and changes no score, even if it brings its player back.
+  claim if command is :last {
+    identical(@scores, old @scores) and (old @phase is :gathering or identical(@phase, old @phase))
   }
 
   @wake(player)
@@ -270,6 +280,12 @@ fn Game.settle(edit self) {
     @has_paid(old self, round) and @phase is :gathering | :waiting | :resting(_)
   } else {
     identical(@scores, old @scores)
+  }
+
+  claim if old @phase is :falling(round) and round.is_over() {
+    @has_kept(old self, round)
+  } else {
+    identical(@last_round, old @last_round)
   }
 
   claim old @phase is :gathering | :waiting or @beats_to_deal() <= old @beats_to_deal()

@@ -121,6 +121,19 @@ spec fn Game.has_paid(self, before: Game, round: Round) -> Bool {
   }
 }
 
+spec fn Game.keeps_last_round_of(self, before: Game) -> Bool {
+  identical(@last_round, before.last_round)
+    or (@last_round is none and @seating.everyone().is_empty())
+}
+
+// Whether a round has become the last one, under the numbers that its heading had.
+spec fn Game.has_kept(self, before: Game, round: Round) -> Bool {
+  (some(last), some(earlier)) = (@last_round, before.scores) else return false
+  identical(last.round, round)
+    and last.number == earlier.played + 1
+    and last.rounds == earlier.rounds
+}
+
 // The most beats that can pass until a word is dealt, or the table finds that it's short of
 // players or has to wait for START.
 spec fn Game.beats_to_deal(self) -> Int {
