@@ -1,10 +1,7 @@
 # Notes
 
 ## Open questions
-- Should LAST show the whole reveal to someone who didn't play that round? Its ticket makes no
-  exception for them, but doesn't lift rule 2 either, so rule 2 stands. A latecomer, a player who
-  was away, and one who has dropped and come back get the round's number and its headline alone,
-  as they would have when it ended. A name is no proof of having played, since anyone can take it.
+None.
 
 ## Rules that must always hold
 These hold at every table.
@@ -51,7 +48,7 @@ These hold at every table.
 - A clue is printable ASCII, shown in capitals. Digits and punctuation count as letters and fall
   like them, in random order. Both sides see where the spaces are.
 - A guess ignores case, spaces, hyphens and a closing `.`, `!` or `?`, and one that isn't a word of
-  up to 30 letters is refused, and isn't spent.
+  up to 30 letters is refused, and isn't spent. So two words are joined up, and spent as one guess.
 - The word's ordinary English plural is a right guess, as is the word with S or ES added, or with
   IES for a last Y. So SNOWMEN and SNOWMANS are right, and SNOWMENS isn't. A plural is never dealt.
 - A watcher who has looked but not guessed is still waiting, and can be swallowed. Until they guess,
@@ -59,7 +56,8 @@ These hold at every table.
 - The table is told who looks and who answers. Only the guesser is told if they were right, until
   the round ends.
 - The black hole may lean whenever it likes, as a bluff, and its miss is shown by the same line. The
-  table hears of one lean for each letter at most, counting that miss.
+  table hears of at most one lean in each letter's time, counting that miss, even after the last
+  letter has fallen.
 - Someone who joins after the star is lit, or drops and comes back, sits out that round, and joins
   the back of the line to write.
 - From the lighting of the star until the round ends, nobody is told of any coming or going under
@@ -71,7 +69,9 @@ These hold at every table.
 - The black hole is whoever is next in line to write. But once a player has gone two laps of the
   table without that role, as when the one before them never writes, it goes to whoever has waited
   longest. They keep their place in the line to write.
-- Points go by name, so they survive a drop. They're cleared when the game ends or the table empties.
+- Points go by name, so they survive a drop, and whoever takes a dropped name gets what went with it.
+  They're cleared when the game ends or the table empties.
+- A game's length is fixed when its first word is dealt, even if that round is called off.
 - A round is called off, and isn't counted, if its writer leaves or fewer than three players remain
   before the star is lit. After that it goes on whoever leaves, even the black hole.
 - A writer goes to the back of the line when their star is lit or their time runs out. If the round
