@@ -1,37 +1,12 @@
 // Plays a round on the built server over real sockets, with a full table and the longest clue.
 // The black hole quits partway through, and someone else takes its seat. Then fifty full
 // private tables each play a round at once, and take a break in which everyone types LAST.
-import exec
 import net
-import settings
+import ./harness { Client, join, with_server }
 
 const table_size = 100
 const private_tables = 50
 const clue = "0 1 2 3 4 5 6 7 8 9 0 1 2 3 4 5 6 7 8 9 0 1 2 3 4 5 6 7 8 9 0 1 2 3 4 5 6 7 8 9"
-
-unique type Client { socket: net.Conn, unread: List<u8> = [] }
-
-fn Client.say(self, line: Str) { @socket.add("{line}\r\n".bytes) }
-
-// Reads past the next `text`, and returns what came before it.
-fn Client.read_until(edit self, text: Str) -> Text {
-  loop {
-    if @unread.find_bytes(text) is some(at) {
-      before = @unread[..at].utf8_lossy()
-      @unread.remove_range(0, at + text.size)
-      return before
-    }
-
-    @unread.extend(@socket.next() else panic("the server hung up early"))
-  }
-}
-
-fn join(port: net.Port, name: Str, expected: Str) -> Client {
-  var client = Client { socket: net.connect("127.0.0.1", port) }
-  client.say(name)
-  _ = client.read_until(expected)
-  client
-}
 
 fn play_round(port: net.Port) {
   var players = List<Client>()
@@ -113,14 +88,8 @@ fn play_parties(port: net.Port) {
 }
 
 fn main() {
-  program = Env.get("PROGRAM") else panic("PROGRAM isn't set")
-  port = settings.port("PORT") else panic("PORT isn't set")
-  command = exec.any_program(program, ["--listen", "127.0.0.1:{port}", "--pace", "400ms"])
-  :started(server) = exec.start(command, exec.Start { output: :pipe, error: :inherit })
-    else panic("the server didn't start")
-  if Exec.stream(server, :output)?.next() is none { panic("the server didn't start") }
-
-  play_round(port)
-  play_parties(port)
-  if exec.stop(server, :term, 10s) is not :exited(0) { panic("the server didn't stop cleanly") }
+  with_server(400ms, port => {
+    play_round(port)
+    play_parties(port)
+  })
 }
