@@ -2,6 +2,9 @@
 import exec
 import net
 import settings
+import tasks
+
+const patience = 1m  // A script fails if the server is silent for this long.
 
 pub unique type Client { pub socket: net.Conn, unread: List<u8> = [] }
 
@@ -16,7 +19,8 @@ pub fn Client.read_until(edit self, text: Str) -> Text {
       return before
     }
 
-    @unread.extend(@socket.next() else panic("the server hung up early"))
+    more = tasks.limit_waits(patience, () => @socket.next())
+    @unread.extend(more else panic("the server hung up early"))
   }
 }
 
