@@ -1,3 +1,5 @@
+import ./talk
+
 test "an outbox stops growing at its limit, and other players still get their mail" {
   var room = Room { game: Game(3s, seed: 1) }, tx = Tx.for_test()
   slow = room.game.join("slow")
@@ -15,6 +17,63 @@ test "an outbox stops growing at its limit, and other players still get their ma
   expect outbox.has_overflowed and outbox.text.size <= max_outbox_size
   expect not outbox.text.contains("late sits down.")
   expect room.outboxes.at(quick.id).text.contains("late sits down.")
+}
+
+type Change = beat | visits | slow_reader_leaves | types(Command) | collects
+
+// Each change runs in the task of the connection that makes it, and holds up every other.
+test "however far behind its players are, a change to a table takes little memory" (
+  changes: [Change; 8],
+) {
+  crowd = each(20, 98)
+  helps = each(100, 400)  // An outbox overflows at about 300.
+  var state = State(3s), tx = Tx.for_test()
+  var seated = List.filled_by(1 + crowd, i => state.join(edit tx, :common, "player{i}"))
+  for slow in seated[1..] {
+    for _ in 0..helps { state.obey(edit tx, slow, :help) }
+  }
+
+  with Shared = shared_state.new(state, State.visit_tables) {
+    for change in changes {
+      slow = if change is :slow_reader_leaves and seated.size > 1 { seated.pop() } else { none }
+      tasks.isolated(limits: tasks.Limits { memory: 2 << 20 }, () => match change {
+        :beat => beat()
+        :visits => leave(join(:common, "visitor"))
+        :slow_reader_leaves => if slow is some(place) { leave(place) }
+        :types(command) => obey(seated[0], command)
+        :collects => _ = take_outbox(seated[0])
+      })
+    }
+  }
+}
+
+// The scores list every name that has played, so a round's end can send a great deal at once.
+test "a connection can afford to end a round at a table that thousands have played at" {
+  set_time_limit(120s)
+  var state = State(3s), tx = Tx.for_test()
+  var seated = List<Place>()
+  for round in 0..40 {
+    while seated.size < 100 {
+      name = "round{round.zero_pad(3)}seat{seated.size.zero_pad(4)}"
+      seated.push(state.join(edit tx, :common, name))
+    }
+
+    for _ in 0..6 { state.beat(edit tx) }
+    for place in seated { state.obey(edit tx, place, :clue("0123456789")) }
+    state.beat(edit tx)
+    if round == 39 { break }
+    while seated.size > 1 { state.leave(edit tx, seated.remove(0)) }
+    _ = state.take_outbox(seated[0])
+  }
+
+  for place in seated { state.obey(edit tx, place, :look) }
+  with Shared = shared_state.new(state, State.visit_tables) {
+    for place in seated {
+      tasks.isolated(limits: talk.options.limits, () => obey(place, :guess("zzz")))
+    }
+
+    expect take_outbox(seated[0]).text.count(" 0, ") > 3800
+  }
 }
 
 fn code_of(place: Place) -> Text {
