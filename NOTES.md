@@ -32,6 +32,8 @@ These hold at every table.
     score.
 13. LAST shows a round as it ended. Later play doesn't alter it, and nor does another player's
     leaving.
+14. Other people's slow connections never get a player or a newcomer cut off, and a connection that
+    ends always frees its name and seat.
 
 ## Other rules that a player would notice
 - A name is 1 to 16 ASCII letters or digits, shown in lower case, and a player has to sit down

@@ -4,15 +4,12 @@ import shared_state { SharedState, Table, Tx, Visitor }
 import tasks
 import ./command { Command }
 import ./game { Game, Mail }
+import ./outbox { Outbox }
 import ./party { Party }
 import ./player { Player }
 
 const max_private_tables = 50
-const max_outbox_size = 256 << 10  // A player who falls further behind than this is disconnected.
 const mail_arrived = tasks.Notify.new()
-
-// What a player has yet to be sent. If it has overflowed, their connection ends after that.
-pub data Outbox { text: Text = "", has_overflowed: Bool = false }
 
 pub shared port Shared = SharedState<State>
 
@@ -71,7 +68,7 @@ fn State.join(edit self, edit tx: Tx, table: TableId, name: Str) -> Place {
 
   edit room = @rooms.get_to_edit(table) else fail TableRefusal.unknown_code
   player = room.game.join(name)
-  room.outboxes.put(player.id, Outbox {})
+  room.outboxes.put(player.id, Outbox())
   room.deliver_mail(edit tx, table)
   Place { table, player }
 }
@@ -106,7 +103,7 @@ fn State.take_outbox(edit self, place: Place) -> Outbox {
   claim @only_changes(place.table, old self)
   claim (old @rooms).get(place.table)?.outboxes.get(place.player.id) == result
 
-  replace(edit @rooms.at_to_edit(place.table).outboxes.at_to_edit(place.player.id), Outbox {})
+  replace(edit @rooms.at_to_edit(place.table).outboxes.at_to_edit(place.player.id), Outbox())
 }
 
 // Whether every other table's game and outboxes are just as they were.
@@ -126,18 +123,16 @@ fn Room.deliver_mail(edit self, edit tx: Tx, table: TableId) {
   for at, mail in unsent {
     invariant every id: Int { @has_delivered(old self, id, unsent[..at]) }
 
-    edit outbox = @outboxes.at_to_edit(mail.to.id)
-    if outbox.text.size + mail.text.size >= max_outbox_size { outbox.has_overflowed = true }
-    if not outbox.has_overflowed { outbox.text.add("{mail.text}\n") }
+    @outboxes.at_to_edit(mail.to.id).add_line(mail.text)
     tx.wake_all(mail_signal(table, mail.to))
   }
 }
 
 spec fn Room.has_delivered(self, before: Room, id: Int, unsent: [Mail]) -> Bool {
   some(was) = before.outboxes.get(id) else return not @outboxes.has(id)
-  due = was.text + unsent.filter(mail => mail.to.id == id).flat_map(mail => mail.text + "\n")
+  due = was.contents() + unsent.filter(mail => mail.to.id == id).flat_map(mail => mail.text + "\n")
   @outboxes.get(id) is some(now)
-    and if now.has_overflowed { now.text.is_prefix_of(due) } else { now.text == due }
+    and if now.has_overflowed { now.contents().is_prefix_of(due) } else { now.contents() == due }
 }
 
 // Opens a private table, and seats its host there.
@@ -172,7 +167,7 @@ pub fn mail_signal(table: TableId, player: Player) -> tasks.Notify {
 
 pub fn has_mail(place: Place) -> Bool {
   shared_state.read(Shared, state => {
-    state.rooms.at(place.table).outboxes.at(place.player.id) != Outbox {}
+    state.rooms.at(place.table).outboxes.at(place.player.id) != Outbox()
   })
 }
 

@@ -4,19 +4,19 @@ test "an outbox stops growing at its limit, and other players still get their ma
   var room = Room { game: Game(3s, seed: 1) }, tx = Tx.for_test()
   slow = room.game.join("slow")
   quick = room.game.join("quick")
-  for player in [slow, quick] { room.outboxes.put(player.id, Outbox {}) }
+  for player in [slow, quick] { room.outboxes.put(player.id, Outbox()) }
   for _ in 0..1000 {
     room.game.obey(slow, :help)
     room.deliver_mail(edit tx, :common)
   }
 
   _ = room.game.join("late")
-  room.outboxes.put(2, Outbox {})
+  room.outboxes.put(2, Outbox())
   room.deliver_mail(edit tx, :common)
   outbox = room.outboxes.at(slow.id)
-  expect outbox.has_overflowed and outbox.text.size <= max_outbox_size
-  expect not outbox.text.contains("late sits down.")
-  expect room.outboxes.at(quick.id).text.contains("late sits down.")
+  expect outbox.has_overflowed and outbox.text().size <= 256 << 10
+  expect not outbox.text().contains("late sits down.")
+  expect room.outboxes.at(quick.id).text().contains("late sits down.")
 }
 
 type Change = beat | visits | slow_reader_leaves | types(Command) | collects
@@ -62,7 +62,7 @@ test "a connection can afford to end a round at a table that thousands have play
     for place in seated { state.obey(edit tx, place, :clue("0123456789")) }
     state.beat(edit tx)
     if round == 39 { break }
-    while seated.size > 1 { state.leave(edit tx, seated.remove(0)) }
+    while seated.size > 1 { state.leave(edit tx, seated.remove(1)) }
     _ = state.take_outbox(seated[0])
   }
 
@@ -72,7 +72,7 @@ test "a connection can afford to end a round at a table that thousands have play
       tasks.isolated(limits: talk.options.limits, () => obey(place, :guess("zzz")))
     }
 
-    expect take_outbox(seated[0]).text.count(" 0, ") > 3800
+    expect take_outbox(seated[0]).text().count(" 0, ") > 3800
   }
 }
 
@@ -94,8 +94,8 @@ test "a code that's in use is drawn again" {
   for _ in 0..6 { Random.bytes.answer_next(List.filled(8, u8(7))) }
   second = state.open(edit tx, "bob")
   expect Random.bytes.calls.size == 18 and first.table != second.table
-  expect state.take_outbox(first).text.contains("is {code_of(first)}, and ann is the host.")
-  expect state.take_outbox(second).text.contains("is {code_of(second)}, and bob is the host.")
+  expect state.take_outbox(first).text().contains("is {code_of(first)}, and ann is the host.")
+  expect state.take_outbox(second).text().contains("is {code_of(second)}, and bob is the host.")
 }
 
 test "a private table closes when its last player leaves, and the common one never does" {
@@ -120,7 +120,7 @@ test "each table shuffles a deck of its own" {
 
   for _ in 0..5 { state.beat(edit tx) }
   dealt = hosts.filter_map(host => {
-    state.take_outbox(host).text.cut_text("The secret word is ").1.map(rest => Text(rest))
+    state.take_outbox(host).text().cut_text("The secret word is ").1.map(rest => Text(rest))
   })
 
   expect dealt.size == 10 and Set.of(dealt).size > 5
@@ -164,7 +164,7 @@ test "each table's players are sent just what they would be if there were no oth
     mail = List.filled_by(3, spot => alone[spot].take_mail())
     for (spot, _), player in seated {
       due = mail[spot].filter(item => item.to == player).map(item => "{item.text}\n").join("")
-      expect state.take_outbox(Place { table: tables[spot], player }).text == due
+      expect state.take_outbox(Place { table: tables[spot], player }).text() == due
     }
   }
 }

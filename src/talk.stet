@@ -13,10 +13,12 @@ const max_line_size = 1024
 const max_wrong_codes = 3
 const naming_time = 5m
 
+// There's no cap on memory. A connection's changes send the whole table's mail, so a cap would end
+// it, or keep it from freeing its seat, for what others had done. Its lines and outbox have limits.
 pub const options: listener.Options = listener.Options {
   idle_timeout: naming_time,
   shutdown_timeout: 4s,
-  limits: tasks.Limits { cpu: :per_slice(10s), memory: 16 << 20 },
+  limits: tasks.Limits { cpu: :per_slice(10s) },
 }
 
 // However the connection ends, even in a panic, this is dropped, and that frees the seat.
@@ -79,7 +81,7 @@ fn play(edit connection: listener.Connection, place: Place) {
   var is_in_long_line = false
   loop {
     outbox = state.take_outbox(place)
-    send(edit connection, outbox.text)
+    send(edit connection, outbox.text())
     if outbox.has_overflowed { return send(edit connection, "You fell too far behind.\n") }
 
     input = connection.read_line_or(
