@@ -443,6 +443,61 @@ test "after a taken name, a bare one tries the same table until the question is 
   })
 }
 
+const thats_the_code = "That's the table's code. Your name?\r\n"
+
+test "a code by itself seats nobody, and a name then sits at that table" {
+  with_server(() => {
+    sit_down(["sam"])
+    code = open_table(["ann"])
+    catch_up(["bob", "cat"])
+    expect send("bob", "{code.lower_ascii()}\n") == thats_the_code
+    for name in ["sam", "ann"] { expect receive(name) == "" }
+    expect send("bob", "ann\n") == name_is_taken
+    expect code_in(send("bob", "bob\n")) == code
+    expect receive("sam") == ""
+
+    expect send("cat", "{code}\n") == thats_the_code
+    for name in ["ann", "bob"] { _ = send(name, "QUIT\n") }
+    expect send("cat", "cat\n") == no_such_code
+    expect send("cat", "cat\n").contains("At the table: sam, cat.")
+  })
+}
+
+const rule_for_names = "A name is 1 to 16 letters (A to Z) or digits. Yours?\r\n"
+
+test "a guest whose name is refused still gets to the table that they asked for" {
+  with_server(() => {
+    code = open_table(["ann"])
+    catch_up(["1", "2", "3", "4", "5", "6"])
+    for (guest, name) in [("1", "José"), ("2", "mary-jo"), ("3", "Mary Jo")] {
+      expect send(guest, "{name} {code}\n") == rule_for_names
+    }
+
+    expect send("1", "José\n") == rule_for_names
+    for (guest, name) in [("1", "jose"), ("2", "maryjo"), ("3", "mary")] {
+      expect code_in(send(guest, "{name}\n")) == code
+    }
+
+    for guest in ["4", "5"] { expect send(guest, "José NEW\n") == rule_for_names }
+    welcome = send("4", "jose\n")
+    expect code_in(welcome) != code and welcome.contains("and jose is the host.")
+    expect code_in(send("5", "pepe {code}\n")) == code
+    expect send("6", "José\n") == rule_for_names
+    expect send("6", "jose\n").ends_with("At the table: jose.\r\nWaiting for 2 more players.\r\n")
+  })
+}
+
+test "a code that follows a refused name isn't checked or counted until a name is accepted" {
+  with_server(() => {
+    code = open_table(["ann"])
+    catch_up(["jose"])
+    expect send("jose", "José {code}\n") == rule_for_names
+    for _ in 0..4 { expect send("jose", "José ZZZZZZ\n") == rule_for_names }
+    for line in ["jose\n", "jose ZZZZZZ\n"] { expect send("jose", line) == no_such_code }
+    expect code_in(send("jose", "jose {code}\n")) == code
+  })
+}
+
 // The listener ends a connection that begins as an HTTP request does.
 test "a name that's also an HTTP method can open a table or give a code" {
   with_server(() => {
