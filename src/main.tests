@@ -498,6 +498,108 @@ test "a code that follows a refused name isn't checked or counted until a name i
   })
 }
 
+table Opening | typed: Str {
+  nothing     | ""
+  free_name   | "bob"
+  taken_name  | "Ann"
+  bad_name    | "José"
+  two_names   | "Mary Jo"
+}
+
+table Ending | typed: Str {
+  nothing    | ""
+  code       | "<CODE>"
+  lower_code | "<code>"
+  wrong_code | "ZZZZZZ"
+  odd_word   | "¿qué?"
+  new        | "New"
+}
+
+// A few answers to the greeting. ann's table closes before the one at `closes_at`, if there is one.
+type Visit { answers: [(Opening, Ending); 4], closes_at: u8 }
+
+// It ends with a name that's free everywhere.
+fn Visit.lines(self, code: Str) -> List<Text> {
+  typed = @answers.map(((opening, ending)) => "{opening.typed} {ending.typed}") + ["zed", "zed"]
+  typed.map(line => line.replace("<CODE>", code).replace("<code>", code.lower_ascii()))
+}
+
+// Someone called ann sits at the common table, and another hosts a private one. Returns its code.
+fn seat_two_anns() -> Text {
+  sit_down(["ann"])
+  catch_up(["guest"])
+  open_table(["ann-2"])
+}
+
+test "nobody who asks for a private table ends up among strangers unawares, or tells them its code" (
+  visit: Visit,
+) {
+  with_server(() => {
+    code = seat_two_anns()
+    var has_asked = false
+    for at, line in visit.lines(code) {
+      if at == visit.closes_at { _ = send("ann-2", "QUIT\n") }
+      is_open = at < visit.closes_at
+      if line.words().count() > 1 or (is_open and line.upper_ascii().contains(code)) {
+        has_asked = true
+      }
+
+      reply = send("guest", "{line}\n")
+      overheard = receive("ann")
+      if has_asked { expect overheard == "" }
+      if reply == no_such_code { has_asked = false }
+      if reply.contains("Welcome") or reply == "No table has that code.\r\n" { return }
+    }
+
+    panic("the guest never got a seat")
+  })
+}
+
+// A plain keeper of the door, written from the ticket. `word` is what it remembers.
+type Doorkeeper { word: Text = "", wrong_codes: Int = 0 }
+
+// Returns the whole reply, or if the guest gets a seat, its line that says where.
+fn Doorkeeper.hear(edit self, line: Str, open_code: Str?) -> Text {
+  words = line.words().map(word => word.upper_ascii())
+  if words.size == 1 and words[0] == open_code {
+    @word = words[0]
+    return thats_the_code
+  }
+
+  if words.size > 1 { @word = words[words.size - 1] }
+  if words.size is not 1 | 2 or not words[0].bytes.is_ascii() { return rule_for_names }
+  name = words[0].lower_ascii()
+  if @word == "NEW" { return ", and {name} is the host." }
+  if @word == "" or @word == open_code {
+    if name == "ann" { return name_is_taken }
+    return "At the table: ann, {name}.\r\n{if @word == "" { "Wait" } else { "This table" }}"
+  }
+
+  @word = ""
+  @wrong_codes += 1
+  if @wrong_codes < 3 { no_such_code } else { "No table has that code.\r\n" }
+}
+
+test "each answer to the greeting gets the reply that a plain doorkeeper gives" (visit: Visit) {
+  with_server(() => {
+    code = seat_two_anns()
+    var keeper = Doorkeeper {}
+    for at, line in visit.lines(code) {
+      if at == visit.closes_at { _ = send("ann-2", "QUIT\n") }
+      due = keeper.hear(line, if at < visit.closes_at { code[..] } else { none })
+      reply = write_bytes("guest", "{line}\n", 200ms)
+      heard = reply.bytes().utf8_lossy()
+      if heard.starts_with("Welcome") {
+        expect heard.contains(due)
+        return
+      }
+
+      expect heard == due and reply.is_closed() == (keeper.wrong_codes == 3)
+      if reply.is_closed() { return }
+    }
+  })
+}
+
 // The listener ends a connection that begins as an HTTP request does.
 test "a name that's also an HTTP method can open a table or give a code" {
   with_server(() => {
