@@ -34,14 +34,18 @@ These hold at every table.
     leaving.
 14. Other people's slow connections never get a player or a newcomer cut off, and a connection that
     ends always frees its name and seat.
+15. Someone who has given a code or NEW never sits at the common table until they've been told why
+    that failed, and asked their name afresh.
 
 ## Other rules that a player would notice
 - A name is 1 to 16 ASCII letters or digits, shown in lower case, and a player has to sit down
   within five minutes of connecting.
-- Any word after the name but NEW is taken as a code, whatever it looks like. A bad name, or a third
-  word, gets the rule for names, and doesn't count as a wrong code.
-- Once a name is found taken at a private table, a bare name tries that table until `What's your
-  name?` is asked again. If the table has closed meanwhile, that counts as a wrong code.
+- The last word of an answer of two or more is NEW or else a code, whatever it looks like. A bad
+  name, or a third word, gets the rule for names, and the code isn't checked or counted yet.
+- The latest code or NEW is remembered until `What's your name?` is asked again, and a bare name
+  acts as if it followed. If no table has that code by then, it counts as a wrong one.
+- An open table's code by itself is taken as a code at every prompt for a name. Any other single
+  word is a name, even NEW.
 - A full table, common or private, ends the connection.
 - Everyone who reaches the port is trusted, as at a party. Nothing stops one person from holding
   several seats or tables, or from coming and going as often as they like.

@@ -3,17 +3,18 @@ import ./player { parse_name }
 
 pub type Choice = unsaid | new_table | code(Text)
 
-pub data Arrival { name: Text, choice: Choice }
+// `name` is none if it's refused, and the choice counts all the same.
+pub data Arrival { name: Text?, choice: Choice }
 
-// Any second word but NEW is a code, so one that's mistyped is answered like any unknown code.
-pub fn parse(line: Str) -> Arrival? {
-  match line.words().list() {
-    [name] => Arrival { name: try parse_name(name), choice: :unsaid }
-    [name, word] => Arrival {
-      name: try parse_name(name),
-      choice: if word.equals_no_case_ascii("new") { :new_table } else { :code(word.upper_ascii()) },
-    }
-    else => none
+// The last of two or more words is NEW or else a code, so one that's mistyped is answered like any
+// unknown code. A name is just one word.
+pub fn parse(line: Str) -> Arrival {
+  words = line.words().list()
+  if words.size < 2 { return Arrival { name: parse_name(line), choice: :unsaid } }
+  last = words[words.size - 1].upper_ascii()
+  Arrival {
+    name: if words.size == 2 { parse_name(words[0]) } else { none },
+    choice: if last == "NEW" { :new_table } else { :code(last) },
   }
 }
 
@@ -22,4 +23,8 @@ expect parse("new") == Arrival { name: "new", choice: :unsaid }
 expect parse(each("ann new", "ANN  New ")) == Arrival { name: "ann", choice: :new_table }
 expect parse("Bob kxQ7pm") == Arrival { name: "bob", choice: :code("KXQ7PM") }
 expect parse("bob k0") == Arrival { name: "bob", choice: :code("K0") }
-expect parse(each("", "änn", "änn new", "b!b KXQ7PM", "ann new KXQ7PM")) is none
+expect parse(each("", "änn")) == Arrival { name: none, choice: :unsaid }
+expect parse("änn new") == Arrival { name: none, choice: :new_table }
+
+expect parse(each("b!b KXQ7PM", "ann new KXQ7PM"))
+  == Arrival { name: none, choice: :code("KXQ7PM") }

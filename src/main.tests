@@ -23,7 +23,7 @@ test "players are asked for a name until they give a free one" {
   with_server(() => {
     expect receive("ann").ends_with("What's your name?\r\n")
     sit_down(["ann"])
-    expect send("bob", "b o b\n").contains("A name is 1 to 16 letters")
+    expect send("bob", "b.o.b\n").contains("A name is 1 to 16 letters")
     expect send("bob", "ANN\r\n") == "Someone here has that name. Another?\r\n"
     sit_down(["bob"])
     expect receive("ann").starts_with("bob sits down.\r\n")

@@ -140,6 +140,10 @@ pub fn open(host: Str) -> Place {
   shared_state.change(Shared, (state, tx) => state.open(edit tx, host))
 }
 
+pub fn is_open(code: Str) -> Bool {
+  shared_state.read(Shared, state => state.rooms.has(:private(code)))
+}
+
 pub fn join(table: TableId, name: Str) -> Place {
   shared_state.change(Shared, (state, tx) => state.join(edit tx, table, name))
 }

@@ -2,11 +2,11 @@
 import net
 import tasks
 import server/listener
-import ./arrival { Arrival }
+import ./arrival { Arrival, Choice }
 import ./command
 import ./player { max_name_size }
 import ./seating { JoinRefusal }
-import ./state { Place, TableId, TableRefusal }
+import ./state { Place, TableRefusal }
 import ./wording
 
 const max_line_size = 1024
@@ -33,22 +33,30 @@ pub fn handle_connection(edit connection: listener.Connection) {
 
 // Asks until it gets a free name at a table. Returns none if the connection should end.
 fn take_seat(edit connection: listener.Connection) -> Seated? {
-  var table = TableId.common  // where a bare name sits
+  var wish = Choice.unsaid  // the latest code or NEW, until the question is asked again
   var wrong_codes = 0
   loop {
     line = connection.read_line(max_line_size).utf8_lossy()
     if command.parse(line) is :quit { return none }
-    Arrival { name, choice } = arrival.parse(line) else {
+    Arrival { name: given, choice } = arrival.parse(line)
+    if choice is not :unsaid { wish = choice }
+    name = given else {
       send(edit connection, "A name is 1 to {max_name_size} letters (A to Z) or digits. Yours?\n")
       continue
     }
 
-    if choice is :code(code) { table = :private(code) }
-    place = (if choice is :new_table {
-      state.open(name)
-    } else {
-      state.join(table, name)
-    }) catch refusal {
+    // As a name, a code would be announced to whoever is at the table.
+    if choice is :unsaid and state.is_open(name.upper_ascii()) {
+      wish = :code(name.upper_ascii())
+      send(edit connection, "That's the table's code. Your name?\n")
+      continue
+    }
+
+    place = match wish {
+      :unsaid => state.join(:common, name)
+      :new_table => state.open(name)
+      :code(code) => state.join(:private(code), name)
+    } catch refusal {
       match refusal {
         JoinRefusal.name_taken => {
           send(edit connection, "Someone here has that name. Another?\n")
@@ -68,7 +76,7 @@ fn take_seat(edit connection: listener.Connection) -> Seated? {
         }
       }
 
-      table = :common
+      wish = :unsaid
       send(edit connection, "{wording.question}\n")
       continue
     }
