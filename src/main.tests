@@ -1,6 +1,6 @@
 // These tests run the real main on a simulated network and clock.
 import tasks
-import server/scenarios { checkpoint, close, send_sigterm, wait, write_bytes }
+import server/scenarios { checkpoint, close, send_sigterm, wait, write_bytes, write_bytes_until }
 
 with scenarios
 
@@ -794,6 +794,32 @@ test "a host who drops as the black hole is replaced after the reveal, unless sh
     }
 
     expect send("bob", "WHO\n").contains("and {if is_back { "ann" } else { "bob" }} is the host.")
+  })
+}
+
+// Sends a line that begins a countdown, and returns how long that takes.
+fn time_countdown(connection: Str, line: Str) -> Duration {
+  expect write_bytes_until(connection, line, 1s, reply => reply.contains(countdown))
+    .contains(countdown)
+  began = Clock.monotonic()
+  _ = write_bytes_until(connection, "", 1m, reply => reply.contains("=== Round "))
+  Clock.monotonic() - began
+}
+
+test "a countdown takes 15 to 18 seconds, wherever between two letters it begins" {
+  delay = each(0ms, 1.4s, 2.5s, 2.75s)
+  with_server(() => {
+    sit_down(["ann", "bob"])
+    wait(delay)
+    expect 15s <= time_countdown("cat", "cat\n") <= 18s
+
+    word = write_a_clue("ann")
+    wait(delay)
+    expect 15s <= time_countdown("bob", "GUESS {word}\n") <= 18s
+
+    _ = open_table(["ann-2", "bob-2", "cat-2"])
+    wait(delay)
+    expect 15s <= time_countdown("ann-2", "START\n") <= 18s
   })
 }
 
