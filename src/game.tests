@@ -1287,6 +1287,43 @@ test "whatever a party has done, any two of three who are present can have a wor
   }
 }
 
+// The seconds that a piece of mail says are left until the next round.
+fn seconds_promised(item: Mail) -> Int? {
+  rest = try item.text.cut_text("The next round begins in ").1
+  rest.trim_suffix("s.").to_int() else panic("the time isn't in seconds")
+}
+
+// Beats are three seconds apart, and all else happens `lag` after the latest.
+test "over whole games, a countdown lasts as long as anyone is told, to within a beat" (
+  turns: Turns,
+) {
+  lag = each(1ms, 2999ms)
+  var table = Table { game: new_game(each(false, true)) }, latest_beat = 0s
+  var promises = List<(Duration, Duration)>()  // when each was made, and what it said was left
+  for step in steps_of(turns) + [Step.until_dealt, :two_start] {
+    for act in table.game.acts_for(step) {
+      if act is :beat { latest_beat += 3s }
+      now = if act is :beat { latest_beat } else { latest_beat + lag }
+      var mail = table.act(act)
+      if table.game.seating.present().first() is some(asker) {
+        mail.append(table.act(:types(asker, :who)))
+      }
+
+      for seconds in mail.filter_map(item => seconds_promised(item)) {
+        promises.push((now, Duration.from_seconds(seconds)))
+      }
+
+      if mail.any(item => item.text.starts_with("\n=== Round ")) {
+        (began, announced) = promises[0]
+        expect announced == 15s and 15s <= now - began < 18s
+        for (made, left) in promises { expect left <= 15s and -3s < now - made - left < 3s }
+      }
+
+      if table.game.phase is not :resting(_) { promises.clear() }
+    }
+  }
+}
+
 // A plain keeper of a private table's rules, written from the ticket.
 type Steward {
   arrivals: List<Text> = ["wren"],  // those who are seated, longest first
