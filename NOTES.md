@@ -83,7 +83,8 @@ These hold at every table.
 - A writer goes to the back of the line when their star is lit or their time runs out. If the round
   is called off because others left, they keep their place, and get a new word.
 - A writer who runs out of time gets no roles until they send any line.
-- The countdown to a round takes 15 seconds.
+- The countdown to a round is announced as 15 seconds, and lasts that and up to one letter's time
+  more. The time that WHO or a newcomer gets is at most 15 seconds, and right to within a letter's.
 - A round that's called off, or whose writer runs out of time, doesn't replace the one that LAST
   shows. A game's final round is kept until the next game's first has finished. A table forgets its
   last round when it empties.

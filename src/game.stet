@@ -15,6 +15,7 @@ import ./words { Deck }
 
 const min_players = 3  // a writer, a black hole and a watcher
 const rest_beats = 5
+const longest_rest = rest_beats + 1  // A countdown that begins between beats counts from the next.
 const writing_beats = 30
 const hurry_beats = 7  // The writer is warned when this many are left.
 
@@ -176,6 +177,9 @@ pub fn Game.beat(edit self) {
 
   @advance()
   @settle()
+
+  // A countdown that this beat has begun counts from now.
+  if @phase == :resting(longest_rest) { @phase = :resting(rest_beats) }
 }
 
 fn Game.greet(edit self, player: Player) {
@@ -314,7 +318,7 @@ fn Game.rest(edit self) {
   } else if @needs_start() {
     :waiting
   } else {
-    :resting(rest_beats)
+    :resting(longest_rest)
   }
 
   @mail.append(to_each(@seating.everyone(), player => @situation(player)))
@@ -591,7 +595,7 @@ fn Game.situation(self, player: Player) -> Text {
     :gathering => wording.gathering(min_players - @seating.present().size)
     :waiting =>
       "Waiting for {@party?.host else panic("the common table is waiting")} to type START."
-    :resting(beats) => "The next round begins in {@pace * beats}."
+    :resting(beats) => "The next round begins in {@pace * min(beats, rest_beats)}."
     :writing(draft) if draft.writer == player and draft.star is not none => wording.already_wound
     :writing(draft) if draft.writer == player => {
       wording.assignment(draft.word, @pace * draft.beats_left)

@@ -25,7 +25,7 @@ fn Game.say(edit self, player: Player, line: Str) -> Text {
 fn dealt_game(word: Str = "apple") -> Game {
   var game = Game(3s, seed: 1)
   for player in [wren, hal, ann, bob] { expect game.join(player.name) == player }
-  game.beats(rest_beats)
+  game.beats(longest_rest)
   game.phase = :writing(Draft { writer: wren, word })
   game.mail.clear()
   game
@@ -46,7 +46,7 @@ test "a round is dealt once three players are there, and only its writer is sent
   expect game.heard(wren).ends_with("hal sits down.\nWaiting for 1 more player.")
   _ = game.join("ann")
   expect game.heard(wren) == "ann sits down.\nThe next round begins in 15s."
-  game.beats(5)
+  game.beats(6)
   :writing(draft) = copy game.phase else panic("nothing was dealt")
   expect game.heard(wren).contains("The secret word is {draft.word.upper_ascii()}.")
   expect game.heard(hal).ends_with("===\nwren has the word, and is writing a clue.")
@@ -131,7 +131,7 @@ test "a round is called off at once if it loses its writer, or has too few playe
   var game = dealt_game()
   game.leave(wren)
   expect game.heard(ann).ends_with("called off.\nThe next round begins in 15s.")
-  game.beats(5)
+  game.beats(6)
   game.leave(bob)
   expect game.heard(ann).ends_with("called off.\nWaiting for 1 more player.")
 }
@@ -240,7 +240,7 @@ test "the round goes on without its writer or its black hole, and nobody inherit
 fn anns_round() -> Game {
   var game = Game(3s, seed: 1)
   for name in ["ann", "bob", "cat", "dan"] { _ = game.join(name) }
-  game.beats(rest_beats)
+  game.beats(longest_rest)
   game.phase = :writing(Draft { writer: game.seated("ann"), word: "apple" })
   _ = game.say(game.seated("ann"), "clue cider fruit")
   game.beat()
@@ -395,7 +395,7 @@ test "a writer whose round is called off by someone else's drop still gets their
   for player in [ann, bob] { game.leave(player) }
   expect game.heard(wren).contains("The round is called off.")
   _ = game.join("ann")
-  game.beats(rest_beats)
+  game.beats(longest_rest)
   expect game.heard(wren).contains("You are the WRITER.")
 }
 
@@ -413,7 +413,7 @@ fn party_of(names: [Str]) -> Game {
 fn dealt_party() -> Game {
   var game = party_of(["wren", "hal", "ann", "bob"])
   game.obey(wren, :start)
-  game.beats(rest_beats)
+  game.beats(longest_rest)
   game.phase = :writing(Draft { writer: wren, word: "apple" })
   game.mail.clear()
   game
@@ -433,7 +433,7 @@ test "a private table gives its code and host, and waits for the host's START" {
   expect game.say(hal, "who").contains("This table's code is KXQ7PM, and wren is the host.")
   expect game.say(wren, "start") == "The next round begins in 15s."
   expect game.say(each(wren, hal), "start") == "The game is already going."
-  game.beats(rest_beats)
+  game.beats(longest_rest)
   expect game.heard(bob).contains("=== Round 1 of 8 ===")
 }
 
@@ -472,7 +472,7 @@ test "a started table that runs short of players resumes by itself" {
 test "a private table waits again after a game, and nobody is still ready" {
   var game = party_of(["wren", "hal", "ann", "bob"])
   for guest in [hal, ann] { game.obey(guest, :start) }
-  game.beats(rest_beats)
+  game.beats(longest_rest)
   for _ in 0..7 { game.play_round(ann) }
   game.obey(bob, :clue("0123456789"))
   game.beats(200)
@@ -545,7 +545,7 @@ const wrens_break = "wren calls a break.\nWaiting for wren to type START."
 test "the host's PAUSE stops a countdown, and a guest's doesn't" {
   var game = party_of(["wren", "hal", "ann"])
   _ = game.say(wren, "start")
-  game.beats(each(0, rest_beats - 1))
+  game.beats(each(0, longest_rest - 1))
   expect game.say(hal, "pause") == "Only the host can do that."
   expect game.say(wren, "pause") == wrens_break
   game.beats(200)
@@ -608,7 +608,7 @@ test "a break that would follow a game's last round is just the usual wait" {
   heard = game.heard(hal)
   expect not heard.contains("break") and heard.ends_with("\nWaiting for wren to type START.")
   _ = game.say(wren, "start")
-  game.beats(rest_beats)
+  game.beats(longest_rest)
   game.play_round(ann)
   expect game.heard(hal).contains("=== Round 2 of 8 ===")
 }
@@ -736,7 +736,7 @@ fn Game.acts_for(self, step: Step) -> List<Act> {
       @typing(@seating.everyone().first_where(player => player.name == @party?.host), [line])
     :two_start if @phase is :waiting => {
       starts = @seating.present().last_items(2).map(player => Act.types(player, :start))
-      starts + List.filled(rest_beats, Act.beat)
+      starts + List.filled(longest_rest, Act.beat)
     }
     :two_start => []
   }
@@ -756,7 +756,7 @@ fn Game.acts_until_dealt(self) -> List<Act> {
       if @named(name) is some(player) { Act.types(player, :who) } else { Act.joins(name) }
     })
 
-    return calls + List.filled(rest_beats, Act.beat)
+    return calls + List.filled(longest_rest, Act.beat)
   }
 
   var ahead = copy self, acts = List<Act>()
@@ -1281,7 +1281,7 @@ test "whatever a party has done, any two of three who are present can have a wor
     for other in present.filter(player => player != one) {
       var game = copy table.game
       for player in [one, other] { game.obey(player, :start) }
-      game.beats(rest_beats)
+      game.beats(longest_rest)
       expect game.phase is :writing(_)
     }
   }

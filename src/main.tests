@@ -177,7 +177,7 @@ test "the writer's dropped connection passes the turn on" {
     sit_down(["wren", "hal", "ann", "bob"])
     _ = await_text("wren", "You are the WRITER.")
     close("wren")
-    wait(15s)
+    wait(18s)
     expect receive("hal").contains("You are the WRITER.")
   })
 }

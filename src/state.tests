@@ -118,7 +118,7 @@ test "each table shuffles a deck of its own" {
     state.obey(edit tx, host, :start)
   }
 
-  for _ in 0..5 { state.beat(edit tx) }
+  for _ in 0..6 { state.beat(edit tx) }
   dealt = hosts.filter_map(host => {
     state.take_outbox(host).text().cut_text("The secret word is ").1.map(rest => Text(rest))
   })

@@ -15,9 +15,9 @@ pub spec fn Game.is_settled(self) -> Bool {
 
 // What's true even before the table has settled. A round waits for nobody who has left.
 spec fn Game.is_sound(self) -> Bool {
-  @beats_to_deal() <= 80 and @follows_party() and match @phase {
+  @beats_to_deal() <= 81 and @follows_party() and match @phase {
     :gathering | :waiting => true
-    :resting(beats) => beats >= 1
+    :resting(beats) => 1 <= beats <= longest_rest
     :writing(draft) => @scores is not none and draft.beats_left >= 1
     :falling(round) => @scores is not none
       and every watcher, watch in round.watchers { @seating.has(watcher) or not watch.is_waiting() }
@@ -137,12 +137,12 @@ spec fn Game.has_kept(self, before: Game, round: Round) -> Bool {
 // The most beats that can pass until a word is dealt, or the table finds that it's short of
 // players or has to wait for START.
 spec fn Game.beats_to_deal(self) -> Int {
-  from_lighting = star.max_letters + round.last_call_beats + rest_beats
+  from_lighting = star.max_letters + round.last_call_beats + longest_rest
   match @phase {
     :gathering | :waiting => 0
     :resting(beats) => beats
     :writing(draft) => from_lighting + if draft.star is none { draft.beats_left } else { 1 }
-    :falling(round) => round.beats_left() + rest_beats
+    :falling(round) => round.beats_left() + longest_rest
   }
 }
 
