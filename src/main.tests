@@ -823,6 +823,51 @@ test "a countdown takes 15 to 18 seconds, wherever between two letters it begins
   })
 }
 
+test "an away player whose WHO makes three is told of the countdown, once" {
+  with_server(() => {
+    sit_down(four[..3])
+    wait(2m)
+    catch_up(four[..3])
+    expect send("ann", "WHO\n") == "ann is back.\r\nAt the table: bob, cat, ann.\r\n{countdown}"
+    expect receive("bob") == "ann is back.\r\n{countdown}"
+  })
+}
+
+test "an away player whose WHO makes three in a break is told of the wait for START, once" {
+  with_server(() => {
+    code = open_table(four[..3])
+    _ = send("ann", "START\n")
+    _ = await_word("ann")
+    _ = send("ann", "PAUSE\n")
+    wait(2m)
+    catch_up(four[..3])
+    expect send("ann", "WHO\n")
+      == "ann is back.\r\nAt the table: bob, cat, ann.\r\n"
+        + "This table's code is {code}, and ann is the host.\r\n{waiting_for_ann}"
+    expect receive("bob") == "ann is back.\r\n{waiting_for_ann}"
+  })
+}
+
+// Someone quits, and this returns what another player is sent because of it.
+fn news_of_quitting(leaver: Str, listener: Str) -> Text {
+  catch_up([listener])
+  _ = send(leaver, "QUIT\n")
+  receive(listener)
+}
+
+test "when someone leaves a table that's short of players, the rest are told how many it lacks" {
+  with_server(() => {
+    code = open_table(["ann", "bob"])
+    expect news_of_quitting("ann", "bob")
+      == as_sent("ann has left.\nbob is now the host.\nWaiting for 2 more players.")
+    sit_at(code, ["cat", "dan"])
+    expect news_of_quitting("bob", "cat")
+      == as_sent("bob has left.\ncat is now the host.\nWaiting for 1 more player.")
+    sit_down(["sam", "eve"])
+    expect news_of_quitting("sam", "eve") == as_sent("sam has left.\nWaiting for 2 more players.")
+  })
+}
+
 // The last round.
 
 const no_round = "There's no round to show.\r\n"
