@@ -1324,6 +1324,47 @@ test "over whole games, a countdown lasts as long as anyone is told, to within a
   }
 }
 
+fn counts_in(texts: [Text]) -> List<Text> {
+  texts.join("\n").lines().filter(line => line.contains(" more player")).map(line => Text(line))
+}
+
+// Makes one call, and checks each count of missing players that it sends.
+fn Table.check_counts(edit self, act: Act) {
+  was_short = @game.phase is :gathering
+  mail = @act(act)
+  due: List<Text> = match @game.seating.present().size {
+    0 => ["Waiting for 3 more players."]
+    1 => ["Waiting for 2 more players."]
+    2 => ["Waiting for 1 more player."]
+    else => []
+  }
+
+  for player in @game.seating.everyone() {
+    texts = texts_for(player.name, mail)
+    counts = counts_in(texts)
+    expect counts.is_empty() or counts == due
+    if was_short and act is :leaves(_) { expect counts == due and texts.last() == due[0] }
+  }
+}
+
+test "every count of missing players is true, and is given once whenever someone leaves the wait" (
+  steps: List<Step>,
+) {
+  var table = Table { game: each(new_game(false), new_game(true), dealt_game(), dealt_party()) }
+  table.game.mail.clear()
+  for step in steps + List.filled(3, Step.until_dealt) {
+    for act in table.game.acts_for(step) { table.check_counts(act) }
+
+    // From here, anyone might leave or type anything.
+    for player in table.game.seating.everyone() {
+      for act in [Act.leaves(player)] + Line.all.map(line => Act.types(player, line)) {
+        var tried = copy table
+        tried.check_counts(act)
+      }
+    }
+  }
+}
+
 // A plain keeper of a private table's rules, written from the ticket.
 type Steward {
   arrivals: List<Text> = ["wren"],  // those who are seated, longest first
