@@ -1,7 +1,9 @@
 # Notes
 
 ## Open questions
-None.
+- Should a table be told the new count when an away player comes back and it's still short? Today
+  it hears only `ann is back.`, so the last count on screen is one too high until someone comes,
+  goes or types WHO.
 
 ## Rules that must always hold
 These hold at every table.
@@ -36,6 +38,7 @@ These hold at every table.
     ends always frees its name and seat.
 15. Someone who has given a code or NEW never sits at the common table until they've been told why
     that failed, and asked their name afresh.
+16. Every count of missing players is true when it's sent, and is never zero.
 
 ## Other rules that a player would notice
 - A name is 1 to 16 ASCII letters or digits, shown in lower case, and a player has to sit down
@@ -90,6 +93,10 @@ These hold at every table.
   last round when it empties.
 - A waiting table tells everyone whose START it's waiting for when the wait begins, when a third
   player is present, and when its host changes. With fewer than three, it says how many it lacks.
+- Whenever anyone leaves a table that's already short of players, common or private, the rest are
+  told the count once, after any change of host.
+- An away player whose WHO makes three hears of the countdown, or of the wait for START, just once,
+  with everyone else.
 - A guest stays ready if the table runs short of players. If they type START again, they alone are
   told what the table is waiting for.
 - A guest who is ready and then becomes the host stays ready. Their earlier START doesn't begin the

@@ -198,6 +198,7 @@ fn Game.greet(edit self, player: Player) {
 fn Game.unseat(edit self, player: Player) {
   claim if (old self).is_sound() { @is_sound() }
 
+  was_short = @phase is :gathering
   @seating.leave(player)
   if edit @phase is :falling(round) { round.leave(player) }
   if edit @party is some(party) { party.leave(player) }
@@ -205,6 +206,7 @@ fn Game.unseat(edit self, player: Player) {
 
   // While a star is lit this waits for the round to end, since the host may be the black hole.
   if @phase is not :falling(_) { @replace_absent_host() }
+  if was_short { @rest() }  // This says how many the table lacks now.
 }
 
 fn Game.replace_absent_host(edit self) {
@@ -249,7 +251,10 @@ fn Game.carry_out(edit self, player: Player, command: Command) {
     :lean => @lean(player) catch refusal { @tell(player, wording.refusal(refusal)) }
     :start => @start(player)
     :pause => @pause(player)
-    :who => @tell(player, "{@who_is_here()}\n{@situation(player)}")
+    :who => {
+      @tell(player, @who_is_here())
+      @tell_situation(player)
+    }
     :last => @tell(player, @recap(player))
     :help => @tell(player, wording.help)
     :unknown => @tell(player, "That isn't a command. HELP lists them.")
@@ -344,7 +349,7 @@ fn Game.start(edit self, player: Player) {
   match party.start(player) {
     :begins => @rest()
     :now_ready => @tell_everyone("{player.name} is ready.")
-    :already_ready => @tell(player, @situation(player))
+    :already_ready => @tell_situation(player)
   }
 }
 
@@ -603,6 +608,12 @@ fn Game.situation(self, player: Player) -> Text {
     :writing(draft) => "{draft.writer.name} has the word, and is writing a clue."
     :falling(round) => wording.role(round, player)
   }
+}
+
+fn Game.tell_situation(edit self, player: Player) {
+  // If their coming back has made three, the table is about to settle, and tell everyone.
+  if @phase is :gathering and @seating.present().size >= min_players { return }
+  @tell(player, @situation(player))
 }
 
 fn Game.tell(edit self, player: Player, text: Str) {

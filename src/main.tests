@@ -79,7 +79,7 @@ test "wherever a line is split, mail flows, and the line is answered once" (extr
         expect send("ann", line[..split]) == ""
         _ = send("bob", "bob\nQUIT\n")
         close("bob")
-        expect receive("ann").ends_with("bob has left.\r\n")
+        expect receive("ann").ends_with("bob has left.\r\nWaiting for 2 more players.\r\n")
         expect send("ann", line[split..])
           == if size > 1024 {
             "That line is too long.\r\n"
@@ -419,7 +419,8 @@ test "a guest who races the last player's leaving is the host, or finds the tabl
     }))
 
     heard = replies[1] + receive("bob")
-    expect heard == no_such_code or heard.ends_with("ann has left.\r\nbob is now the host.\r\n")
+    news = "ann has left.\r\nbob is now the host.\r\nWaiting for 2 more players.\r\n"
+    expect heard == no_such_code or heard.ends_with(news)
   })
 }
 
