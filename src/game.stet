@@ -48,6 +48,12 @@ pub type Game {
   claim every pub method except [beat] {
     old @phase is :gathering | :waiting or @beats_to_deal() <= old @beats_to_deal()
   }
+  // Nor does it shorten a countdown, and one that it begins has five whole beats after the next.
+  claim every pub method except [beat] {
+    if @phase is :resting(beats) {
+      beats == if old @phase is :resting(was) { was } else { 6 }
+    }
+  }
   // Nobody's coming, going or typing moves a player back in the line to write.
   claim every pub method except [beat] { seating.keeps_places(old @seating, @seating) }
   claim every pub method { @gives_no_move_back(old self) }
@@ -105,6 +111,9 @@ pub fn Game.join(edit self, name: Str) -> Player fails JoinRefusal {
 pub fn Game.leave(edit self, player: Player) {
   proved require @is_settled()
   claim if @seating.everyone().is_empty() { @last_round is none }
+
+  // At a table that was already short, the last thing that each player hears is what it lacks now.
+  claim if old @phase is :gathering { @has_told_shortage() }
 
   // A panic here would keep the seat taken for good.
   claim never panics except [Scores.add_round, Scores.standings]
@@ -168,6 +177,13 @@ pub fn Game.beat(edit self) {
     else => @beats_to_deal() < old @beats_to_deal()
   }
 
+  // A countdown that a beat begins has five to go, and no word is dealt until one has run out.
+  claim if @phase is :resting(beats) {
+    beats == if old @phase is :resting(was) { was - 1 } else { 5 }
+  }
+
+  claim if @phase is :writing(_) { old @phase is :writing(_) | :resting(1) }
+
   // The line moves only once its writer has had their turn: their star is lit, or their time is up.
   claim if old @phase is :writing(draft) and (draft.star is not none or draft.beats_left == 1) {
     @seating.has_sent_back(old @seating, draft.writer)
@@ -197,6 +213,9 @@ fn Game.greet(edit self, player: Player) {
 
 fn Game.unseat(edit self, player: Player) {
   claim if (old self).is_sound() { @is_sound() }
+  claim if old @phase is :gathering and (old self).is_settled() {
+    @is_settled() and @has_told_shortage()
+  }
 
   was_short = @phase is :gathering
   @seating.leave(player)
@@ -206,7 +225,7 @@ fn Game.unseat(edit self, player: Player) {
 
   // While a star is lit this waits for the round to end, since the host may be the black hole.
   if @phase is not :falling(_) { @replace_absent_host() }
-  if was_short { @rest() }  // This says how many the table lacks now.
+  if was_short { @tell_everyone(@shortage()) }
 }
 
 fn Game.replace_absent_host(edit self) {
@@ -597,7 +616,7 @@ fn Game.recap(self, player: Player) -> Text {
 // What's going on, and what this player should do about it.
 fn Game.situation(self, player: Player) -> Text {
   match @phase {
-    :gathering => wording.gathering(min_players - @seating.present().size)
+    :gathering => @shortage()
     :waiting =>
       "Waiting for {@party?.host else panic("the common table is waiting")} to type START."
     :resting(beats) => "The next round begins in {@pace * min(beats, rest_beats)}."
@@ -609,6 +628,8 @@ fn Game.situation(self, player: Player) -> Text {
     :falling(round) => wording.role(round, player)
   }
 }
+
+fn Game.shortage(self) -> Text { wording.gathering(min_players - @seating.present().size) }
 
 fn Game.tell_situation(edit self, player: Player) {
   // If their coming back has made three, the table is about to settle, and tell everyone.

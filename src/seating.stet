@@ -49,6 +49,7 @@ pub fn Seating.join(edit self, name: Str) -> Player fails JoinRefusal {
 pub fn Seating.leave(edit self, player: Player) {
   claim @seats == (old @seats).filter(seat => seat.player != player)
   claim @differs_only_in(player.name, old self)
+  claim @present().size <= old @present().size
 
   spec before = @seats
   @seats.retain(seat => seat.player != player)

@@ -165,6 +165,13 @@ spec fn Game.sends(self, before: Game, texts_for: fn(Player) -> [Text]) -> Bool 
   identical(self, Game { ..before, mail: @mail }) and @has_sent(before, texts_for)
 }
 
+spec fn Game.has_told_shortage(self) -> Bool {
+  missing = 3 - @seating.present().size
+  missing >= 1 and every reader in @seating.everyone() {
+    sent_to(reader, @mail).last() == wording.gathering(missing)
+  }
+}
+
 // A proof can only compare two screens if it knows that drawing them came to an end.
 spec fn Game.can_show(self, round: Round) -> Bool {
   every reader in @seating.everyone() { wording.screen(round, reader, @pace) returns _ }
