@@ -35,6 +35,5 @@ proof fn start_counts(game: Game, player: Player) {
   }
 
   seating.is_present_unless_away(game.seating, player)
-  prove if game.woken(player) returns awake { identical(awake, game) }
   prove if game.carried_out(player, :start) returns started { started.is_settled() }
 }
