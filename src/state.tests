@@ -141,7 +141,8 @@ test "each table's players are sent just what they would be if there were no oth
   var alone = tables.map(table => copy state.rooms.at(table).game)
   var seated = Map<(Int, Name), Player>()
   arrivals = Name.all.flat_map(name => [0, 1, 2].map(spot => Step.comes_or_goes(spot, name)))
-  for step in arrivals + [Step.all_type(1, :start)] + List.filled(5, Step.beat) + steps {
+  opening = arrivals + [Step.all_type(1, :start)] + List.filled(6, Step.beat)
+  for number, step in opening + steps {
     match step {
       :beat => {
         state.beat(edit tx)
@@ -162,6 +163,13 @@ test "each table's players are sent just what they would be if there were no oth
     }
 
     mail = List.filled_by(3, spot => alone[spot].take_mail())
+
+    // The opening ends as two of the tables deal a word, while the third still waits for START.
+    if number == opening.size - 1 {
+      has_dealt = mail.map(items => items.any(item => item.text.contains("The secret word is ")))
+      expect has_dealt == [true, true, false]
+    }
+
     for (spot, _), player in seated {
       due = mail[spot].filter(item => item.to == player).map(item => "{item.text}\n").join("")
       expect state.take_outbox(Place { table: tables[spot], player }).text() == due
