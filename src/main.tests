@@ -4,9 +4,17 @@ import server/scenarios { checkpoint, close, send_sigterm, wait, write_bytes, wr
 
 with scenarios
 
+// Seated in this order, ann writes first, and bob is the first black hole.
+const four: List<Str> = ["ann", "bob", "cat", "dan"]
+
+const countdown = "The next round begins in 15s.\r\n"
+const waiting_for_ann = "Waiting for ann to type START.\r\n"
+
 fn with_server(scenario: fn()) {
   scenarios.run(main, settings: ["--listen", "127.0.0.1:8090"], scenario)
 }
+
+// Sending and reading.
 
 // Sends text on the named connection, which stays open, and returns what has arrived by then.
 fn send(connection: Str, text: Str) -> Text {
@@ -15,8 +23,80 @@ fn send(connection: Str, text: Str) -> Text {
 
 fn receive(connection: Str) -> Text { send(connection, "") }
 
+// Discards what has arrived so far, so that a test can check all that comes next.
+fn catch_up(connections: [Str]) {
+  for connection in connections { _ = receive(connection) }
+}
+
+// Reads on until `text` arrives, and returns all that was read.
+fn await_text(connection: Str, text: Str) -> Text {
+  var heard = ""
+  for _ in 0..1000 {
+    heard.add(receive(connection))
+    if heard.contains(text) { return heard }
+  }
+
+  panic("the text never came")
+}
+
+// Reads on until a writer is dealt their word, and returns it.
+fn await_word(connection: Str) -> Text {
+  (_, rest) = await_text(connection, "The secret word is ").cut_text("The secret word is ")
+  (word, _) = (rest else "").cut('.')
+  word
+}
+
+// The lines as they arrive, each ended by CR LF.
+fn as_sent(lines: Str) -> Text { "{lines}\n".replace("\n", "\r\n") }
+
+// Sitting down.
+
+// Seats them at the common table.
 fn sit_down(names: [Str]) {
   for name in names { expect send(name, "{name}\n").contains("Welcome, {name}.") }
+}
+
+// A connection such as "ann-2" is for a second player called ann.
+fn name_of(connection: Str) -> Str { connection.cut('-').0 }
+
+fn code_in(welcome: Str) -> Text {
+  (_, rest) = welcome.cut_text("This table's code is ")
+  (rest else panic("no code was given")).cut(',').0
+}
+
+fn sit_at(code: Str, connections: [Str]) {
+  for connection in connections {
+    name = name_of(connection)
+    welcome = send(connection, "{name} {code}\n")
+    expect welcome.contains("Welcome, {name}.") and code_in(welcome) == code.upper_ascii()
+  }
+}
+
+// The first of them opens a table, and the rest sit there. Returns its code.
+fn open_table(connections: [Str]) -> Text {
+  host = name_of(connections[0])
+  welcome = send(connections[0], "{host} new\n")
+  code = code_in(welcome)
+  expect welcome.contains("Welcome, {host}.")
+  expect welcome.contains("This table's code is {code}, and {host} is the host.\r\n")
+  sit_at(code, connections[1..])
+  code
+}
+
+// Playing.
+
+// Waits for the writer's word, lights their star, and returns the word.
+fn light_a_star(writer: Str) -> Text {
+  word = await_word(writer)
+  _ = send(writer, "CLUE 01234 56789\n")
+  _ = await_text(writer, "star is lit")
+  word
+}
+
+// The black hole ends the round at once. Only the writer's mail has been read by then.
+fn play_a_round(writer: Str, hole: Str) {
+  word = light_a_star(writer)
+  expect send(hole, "GUESS {word}\n").contains("THE BLACK HOLE HAS THE WORD.")
 }
 
 test "players are asked for a name until they give a free one" {
@@ -102,116 +182,94 @@ test "a shutdown says goodbye, and doesn't wait for anyone" {
   })
 }
 
-// Reads on until `text` arrives, and returns all that was read.
-fn await_text(connection: Str, text: Str) -> Text {
-  var heard = ""
-  for _ in 0..1000 {
-    heard.add(receive(connection))
-    if heard.contains(text) { return heard }
-  }
-
-  panic("the text never came")
-}
-
-// Reads on until a writer is dealt their word, and returns it.
-fn await_word(connection: Str) -> Text {
-  (_, rest) = await_text(connection, "The secret word is ").cut_text("The secret word is ")
-  (word, _) = (rest else "").cut('.')
-  word
-}
-
-// Seats wren (the writer), hal (the black hole), ann and bob, lights a star, and returns its word.
-fn light_a_star() -> Text {
-  sit_down(["wren", "hal", "ann", "bob"])
-  word = await_word("wren")
-  _ = send("wren", "CLUE 01234 56789\n")
-  _ = await_text("ann", "You are a WATCHER.")
-  word
-}
-
 test "a round is played over the network, a letter every three seconds" {
   with_server(() => {
-    word = light_a_star()
+    sit_down(four)
+    word = light_a_star("ann")
     wait(15s)
-    expect receive("hal").ends_with("5 of 10 letters left, 2 still waiting. GUESS now for 55.\r\n")
-    expect send("ann", "LOOK\r\n").ends_with("You have one GUESS, for 55 points.\r\n")
-    expect send("ann", "GUESS {word}\r\n").starts_with("Right!")
-    expect not receive("bob").contains(word)
-    close("bob")
-    expect receive("wren").contains("Scores: ann 55, wren 55, bob 0, hal 0.")
-    _ = await_text("hal", "You are the WRITER.")
+    expect receive("cat").contains("You are a WATCHER.")
+    expect receive("bob").ends_with("5 of 10 letters left, 2 still waiting. GUESS now for 55.\r\n")
+    expect send("cat", "LOOK\r\n").ends_with("You have one GUESS, for 55 points.\r\n")
+    expect send("cat", "GUESS {word}\r\n").starts_with("Right!")
+    expect not receive("dan").contains(word)
+    close("dan")
+    expect receive("ann").contains("Scores: ann 55, cat 55, bob 0, dan 0.")
+    _ = await_text("bob", "You are the WRITER.")
   })
 }
 
 test "a watcher who races the black hole is either safe or swallowed, and is told which" {
   with_server(() => {
-    word = light_a_star()
-    _ = send("ann", "LOOK\n")
-    replies = simulate(only: [], () => tasks.map(["ann", "hal"], name => {
+    sit_down(four)
+    word = light_a_star("ann")
+    _ = send("cat", "LOOK\n")
+    replies = simulate(only: [], () => tasks.map(["cat", "bob"], name => {
       send(name, "GUESS {word}\nGUESS {word}\n")
     }))
 
-    ending = receive("wren")
+    ending = receive("ann")
     expect ending.count("THE BLACK HOLE HAS THE WORD.") == 1
     is_safe = replies[0].contains("Right!")
-    expect ending.contains(if is_safe { "+10  ann guessed" } else { "+0  ann was swallowed" })
+    expect ending.contains(if is_safe { "+10  cat guessed" } else { "+0  cat was swallowed" })
   })
 }
 
 test "a black hole that quits as the round ends is announced once, and never before the reveal" {
   with_server(() => {
-    word = light_a_star()
-    close("bob")
-    _ = send("ann", "LOOK\n")
-    _ = simulate(only: [], () => tasks.map(["ann", "hal"], name => {
-      send(name, if name == "hal" { "QUIT\n" } else { "GUESS {word}\n" })
+    sit_down(four)
+    word = light_a_star("ann")
+    close("dan")
+    _ = send("cat", "LOOK\n")
+    _ = simulate(only: [], () => tasks.map(["cat", "bob"], name => {
+      send(name, if name == "bob" { "QUIT\n" } else { "GUESS {word}\n" })
     }))
 
-    (before, after) = receive("wren").cut_text("The word was")
-    expect not before.contains("hal has left.") and after?.count("hal has left.") == 1
+    (before, after) = receive("ann").cut_text("The word was")
+    expect not before.contains("bob has left.") and after?.count("bob has left.") == 1
   })
 }
 
 test "the writer's dropped connection passes the turn on" {
   with_server(() => {
-    sit_down(["wren", "hal", "ann", "bob"])
-    _ = await_text("wren", "You are the WRITER.")
-    close("wren")
+    sit_down(four)
+    _ = await_text("ann", "You are the WRITER.")
+    close("ann")
     wait(18s)
-    expect receive("hal").contains("You are the WRITER.")
+    expect receive("bob").contains("You are the WRITER.")
   })
 }
 
 test "a player who stops reading delays nobody, and loses their seat" {
   with_server(() => {
-    _ = light_a_star()
-    _ = write_bytes("bob", "HELP\n".repeat(1000), 0s)
+    sit_down(four)
+    _ = light_a_star("ann")
+    _ = write_bytes("dan", "HELP\n".repeat(1000), 0s)
     wait(15s)
-    expect receive("hal").contains("5 of 10 letters left")
-    _ = await_text("ann", "bob has left.")
+    expect receive("bob").contains("5 of 10 letters left")
+    _ = await_text("cat", "dan has left.")
   })
 }
 
 // Every letter of the clue is a `$`, which nothing else that the server says has.
 test "each connection is sent only its own secrets" {
   with_server(() => {
-    sit_down(["wren", "hal", "ann", "bob"])
+    sit_down(four)
     _ = receive("nameless")
-    word = await_word("wren")
-    _ = send("wren", "CLUE $$$$$ $$$$$\n")
-    inside = await_text("hal", "6 of 10 letters left")
+    word = await_word("ann")
+    _ = send("ann", "CLUE $$$$$ $$$$$\n")
+    inside = await_text("bob", "6 of 10 letters left")
     expect inside.count("$") == 1 + 2 + 3 + 4
-    looked = send("ann", "LOOK\n")
+    looked = send("cat", "LOOK\n")
     expect looked.count("$") == 6
     expect not "{inside}{looked}".contains(word)
 
     // Whoever takes the black hole's name gets neither its letters nor the reveal.
-    close("hal")
-    sit_down(["hal"])
-    close("ann")
-    expect send("bob", "LOOK\n").count("$") == 6
-    expect send("bob", "GUESS {word}\n").contains("The word was {word}")
-    outside = await_text("hal", "Scores:")
+    close("bob")
+    sit_down(["bob"])
+    close("cat")
+    expect send("dan", "LOOK\n").count("$") == 6
+    expect send("dan", "GUESS {word}\n").contains("The word was {word}")
+    outside = await_text("bob", "Scores:")
     expect not outside.contains("$") and not outside.contains(word)
     expect receive("nameless") == ""
   })
@@ -219,7 +277,7 @@ test "each connection is sent only its own secrets" {
 
 test "a black hole that quits and comes back sits out, unannounced, at the back of the line" {
   with_server(() => {
-    sit_down(["ann", "bob", "cat", "dan"])
+    sit_down(four)
     word = await_word("ann")
     _ = send("ann", "CLUE $$$$$ $$$$$\n")
     _ = await_text("bob", "9 of 10 letters left")
@@ -294,11 +352,11 @@ test "whatever it sends, a connection has just five minutes to sit down" (stalls
 
 test "silent players keep their seats, and their turns run out one after another" {
   with_server(() => {
-    sit_down(["wren", "hal", "ann", "bob"])
+    sit_down(four)
     wait(10m)
-    expect receive("bob").count("wrote nothing") == 2
-    _ = send("wren", "\n")
-    _ = await_text("ann", "You are the WRITER.")
+    expect receive("dan").count("wrote nothing") == 2
+    _ = send("ann", "\n")
+    _ = await_text("cat", "You are the WRITER.")
   })
 }
 
@@ -323,33 +381,6 @@ test "a player who falls too far behind is told so and cut off" {
 const no_such_code = "No table has that code.\r\nWhat's your name?\r\n"
 const no_more_tables = "No more tables can be opened just now.\r\nWhat's your name?\r\n"
 const name_is_taken = "Someone here has that name. Another?\r\n"
-
-// A connection such as "ann-2" is for a second player called ann.
-fn name_of(connection: Str) -> Str { connection.cut('-').0 }
-
-fn code_in(welcome: Str) -> Text {
-  (_, rest) = welcome.cut_text("This table's code is ")
-  (rest else panic("no code was given")).cut(',').0
-}
-
-fn sit_at(code: Str, connections: [Str]) {
-  for connection in connections {
-    name = name_of(connection)
-    welcome = send(connection, "{name} {code}\n")
-    expect welcome.contains("Welcome, {name}.") and code_in(welcome) == code.upper_ascii()
-  }
-}
-
-// The first of them opens a table, and the rest sit there. Returns its code.
-fn open_table(connections: [Str]) -> Text {
-  host = name_of(connections[0])
-  welcome = send(connections[0], "{host} new\n")
-  code = code_in(welcome)
-  expect welcome.contains("Welcome, {host}.")
-  expect welcome.contains("This table's code is {code}, and {host} is the host.\r\n")
-  sit_at(code, connections[1..])
-  code
-}
 
 test "the greeting explains the three answers, and HELP lists START and PAUSE" {
   with_server(() => {
@@ -611,28 +642,6 @@ test "a name that's also an HTTP method can open a table or give a code" {
   })
 }
 
-const countdown = "The next round begins in 15s.\r\n"
-const waiting_for_ann = "Waiting for ann to type START.\r\n"
-const four: List<Str> = ["ann", "bob", "cat", "dan"]
-
-fn catch_up(connections: [Str]) {
-  for connection in connections { _ = receive(connection) }
-}
-
-// Waits for the writer's word, lights their star, and returns the word.
-fn write_a_clue(writer: Str) -> Text {
-  word = await_word(writer)
-  _ = send(writer, "CLUE 01234 56789\n")
-  _ = await_text(writer, "star is lit")
-  word
-}
-
-// The black hole ends the round at once. Only the writer's mail has been read by then.
-fn play_a_round(writer: Str, hole: Str) {
-  word = write_a_clue(writer)
-  expect send(hole, "GUESS {word}\n").contains("THE BLACK HOLE HAS THE WORD.")
-}
-
 test "a party of eight starts when its host is ready, each writes once, and then it waits again" {
   with_server(() => {
     names = ["ann", "bob", "cat", "dan", "eve", "fay", "gus", "hal"]
@@ -733,7 +742,7 @@ test "a break that's asked for in a round comes after its scores, and keeps them
   with_server(() => {
     _ = open_table(four)
     _ = send("ann", "START\n")
-    word = write_a_clue("ann")
+    word = light_a_star("ann")
     catch_up(four)
     expect send("cat", "PAUSE\n") == "Only the host can do that.\r\n"
     expect send("ann", "PAUSE\n") == "There'll be a break after this round.\r\n"
@@ -781,7 +790,7 @@ test "a host who drops as the black hole is replaced after the reveal, unless sh
     code = open_table(four)
     _ = send("ann", "START\n")
     for at in 0..3 { play_a_round(four[at], four[at + 1]) }
-    _ = write_a_clue("dan")
+    _ = light_a_star("dan")
     catch_up(four)
     close("ann")
     for name in four[1..] { expect receive(name) == "" }
@@ -814,7 +823,7 @@ test "a countdown takes 15 to 18 seconds, wherever between two letters it begins
     wait(delay)
     expect 15s <= time_countdown("cat", "cat\n") <= 18s
 
-    word = write_a_clue("ann")
+    word = light_a_star("ann")
     wait(delay)
     expect 15s <= time_countdown("bob", "GUESS {word}\n") <= 18s
 
@@ -873,8 +882,6 @@ test "when someone leaves a table that's short of players, the rest are told how
 
 const no_round = "There's no round to show.\r\n"
 
-fn as_sent(lines: Str) -> Text { "{lines}\n".replace("\n", "\r\n") }
-
 // Returns all that comes back for a LAST, without what was sent before it.
 fn ask_last(connection: Str) -> Text {
   catch_up([connection])
@@ -895,7 +902,7 @@ test "before any round LAST has nothing to show, and HELP lists it" {
 // Seats four at the common table, plays a round, and returns what LAST should say of it.
 fn play_first_round() -> Text {
   sit_down(four)
-  word = write_a_clue("ann")
+  word = light_a_star("ann")
   _ = await_text("cat", "6 of 10 letters left")
   _ = send("cat", "LOOK\nGUESS {word}\n")
   _ = send("dan", "LOOK\nGUESS pear\n")
@@ -967,11 +974,11 @@ test "a game's final round is shown until the next game's first has finished" {
     _ = open_table(names)
     _ = send("ann", "START\n")
     for at in 0..5 { play_a_round(names[at % 3], names[(at + 1) % 3]) }
-    final = swallow("ann", write_a_clue("cat"), "\r\n=== Game over")
+    final = swallow("ann", light_a_star("cat"), "\r\n=== Game over")
     expect ask_last("bob") == "Round 6 of 6 ended like this:{final}"
 
     _ = send("ann", "START\n")
-    word = write_a_clue("ann")
+    word = light_a_star("ann")
     expect ask_last("bob") == "Round 6 of 6 ended like this:{final}"
     _ = send("ann", "PAUSE\n")
     first = swallow("bob", word, "Scores: ")
@@ -995,12 +1002,13 @@ test "a round isn't shown at another table, or once its own has emptied" {
 
 test "a LAST that races the end of a round shows it only after its reveal" {
   with_server(() => {
-    word = light_a_star()
-    replies = simulate(only: [], () => tasks.map(["ann", "bob", "hal"], name => {
-      send(name, if name == "hal" { "GUESS {word}\n" } else { "LAST\n" })
+    sit_down(four)
+    word = light_a_star("ann")
+    replies = simulate(only: [], () => tasks.map(["cat", "dan", "bob"], name => {
+      send(name, if name == "bob" { "GUESS {word}\n" } else { "LAST\n" })
     }))
 
-    for at, name in ["ann", "bob"] {
+    for at, name in ["cat", "dan"] {
       (before, after) = (replies[at] + receive(name)).cut_text("THE BLACK HOLE HAS THE WORD.")
       expect not before.contains("The word was")
       expect after?.contains("Round 1 of 8 ended like this:") == (not before.contains(no_round))
