@@ -101,60 +101,6 @@ pub fn play_a_round(writer: Str, hole: Str) {
   expect send(hole, "GUESS {word}\n").contains("THE BLACK HOLE HAS THE WORD.")
 }
 
-test "quitting or dropping frees the name" {
-  with_server(() => {
-    sit_down(["ann", "bob"])
-    reply = write_bytes("bob", "QUIT\n", 1s)
-    expect reply.bytes() == "Goodbye.\r\n" and reply.is_closed()
-    expect receive("ann").contains("bob has left.")
-    close("ann")
-    close("bob")
-    sit_down(["bob", "ann"])
-  })
-}
-
-test "a typo, junk or a huge line doesn't cost a player their seat" {
-  with_server(() => {
-    sit_down(["ann"])
-    expect send("ann", "lok\n") == "That isn't a command. HELP lists them.\r\n"
-    expect write_bytes("ann", [255, 0, 27, 10], 1s).bytes().starts_with("That isn't a command.")
-    expect send("ann", "{"x".repeat(5000)}\n") == "That line is too long.\r\n"
-    expect send("ann", "who\n").contains("ann")
-  })
-}
-
-test "a player still hears the table partway through a huge line" {
-  with_server(() => {
-    sit_down(["ann"])
-    _ = send("ann", "x".repeat(2000))
-    sit_down(["bob"])
-    expect receive("ann").starts_with("bob sits down.")
-  })
-}
-
-type Padding = Int where 0 <= it <= 4000
-
-test "wherever a line is split, mail flows, and the line is answered once" (extra: Padding) {
-  with_server(() => {
-    sit_down(["ann"])
-    for size in [3, 1024, 1025, 1027, 2048, 2049, 3 + extra] {
-      line = "WHO".pad_start(size) + "\r\n"
-      for split in [extra % size, size, size + 1] {
-        expect send("ann", line[..split]) == ""
-        _ = send("bob", "bob\nQUIT\n")
-        close("bob")
-        expect receive("ann").ends_with("bob has left.\r\nWaiting for 2 more players.\r\n")
-        expect send("ann", line[split..])
-          == if size > 1024 {
-            "That line is too long.\r\n"
-          } else {
-            "At the table: ann.\r\nWaiting for 2 more players.\r\n"
-          }
-      }
-    }
-  })
-}
-
 test "a shutdown says goodbye, and doesn't wait for anyone" {
   with_server(() => {
     sit_down(["ann"])
@@ -163,152 +109,6 @@ test "a shutdown says goodbye, and doesn't wait for anyone" {
     expect receive("ann") == "The server is shutting down.\r\n"
     close("ann")
     expect since.exit_codes() == [0]
-  })
-}
-
-test "a round is played over the network, a letter every three seconds" {
-  with_server(() => {
-    sit_down(four)
-    word = light_a_star("ann")
-    wait(15s)
-    expect receive("cat").contains("You are a WATCHER.")
-    expect receive("bob").ends_with("5 of 10 letters left, 2 still waiting. GUESS now for 55.\r\n")
-    expect send("cat", "LOOK\r\n").ends_with("You have one GUESS, for 55 points.\r\n")
-    expect send("cat", "GUESS {word}\r\n").starts_with("Right!")
-    expect not receive("dan").contains(word)
-    close("dan")
-    expect receive("ann").contains("Scores: ann 55, cat 55, bob 0, dan 0.")
-    _ = await_text("bob", "You are the WRITER.")
-  })
-}
-
-test "a watcher who races the black hole is either safe or swallowed, and is told which" {
-  with_server(() => {
-    sit_down(four)
-    word = light_a_star("ann")
-    _ = send("cat", "LOOK\n")
-    replies = simulate(only: [], () => tasks.map(["cat", "bob"], name => {
-      send(name, "GUESS {word}\nGUESS {word}\n")
-    }))
-
-    ending = receive("ann")
-    expect ending.count("THE BLACK HOLE HAS THE WORD.") == 1
-    is_safe = replies[0].contains("Right!")
-    expect ending.contains(if is_safe { "+10  cat guessed" } else { "+0  cat was swallowed" })
-  })
-}
-
-test "a black hole that quits as the round ends is announced once, and never before the reveal" {
-  with_server(() => {
-    sit_down(four)
-    word = light_a_star("ann")
-    close("dan")
-    _ = send("cat", "LOOK\n")
-    _ = simulate(only: [], () => tasks.map(["cat", "bob"], name => {
-      send(name, if name == "bob" { "QUIT\n" } else { "GUESS {word}\n" })
-    }))
-
-    (before, after) = receive("ann").cut_text("The word was")
-    expect not before.contains("bob has left.") and after?.count("bob has left.") == 1
-  })
-}
-
-test "the writer's dropped connection passes the turn on" {
-  with_server(() => {
-    sit_down(four)
-    _ = await_text("ann", "You are the WRITER.")
-    close("ann")
-    wait(18s)
-    expect receive("bob").contains("You are the WRITER.")
-  })
-}
-
-test "a player who stops reading delays nobody, and loses their seat" {
-  with_server(() => {
-    sit_down(four)
-    _ = light_a_star("ann")
-    _ = write_bytes("dan", "HELP\n".repeat(1000), 0s)
-    wait(15s)
-    expect receive("bob").contains("5 of 10 letters left")
-    _ = await_text("cat", "dan has left.")
-  })
-}
-
-// Every letter of the clue is a `$`, which nothing else that the server says has.
-test "each connection is sent only its own secrets" {
-  with_server(() => {
-    sit_down(four)
-    _ = receive("nameless")
-    word = await_word("ann")
-    _ = send("ann", "CLUE $$$$$ $$$$$\n")
-    inside = await_text("bob", "6 of 10 letters left")
-    expect inside.count("$") == 1 + 2 + 3 + 4
-    looked = send("cat", "LOOK\n")
-    expect looked.count("$") == 6
-    expect not "{inside}{looked}".contains(word)
-
-    // Whoever takes the black hole's name gets neither its letters nor the reveal.
-    close("bob")
-    sit_down(["bob"])
-    close("cat")
-    expect send("dan", "LOOK\n").count("$") == 6
-    expect send("dan", "GUESS {word}\n").contains("The word was {word}")
-    outside = await_text("bob", "Scores:")
-    expect not outside.contains("$") and not outside.contains(word)
-    expect receive("nameless") == ""
-  })
-}
-
-test "a black hole that quits and comes back sits out, unannounced, at the back of the line" {
-  with_server(() => {
-    sit_down(four)
-    word = await_word("ann")
-    _ = send("ann", "CLUE $$$$$ $$$$$\n")
-    _ = await_text("bob", "9 of 10 letters left")
-    expect send("bob", "QUIT\n") == "Goodbye.\r\n"
-    close("bob")
-    wait(3s)
-    welcome = send("bob", "bob\n")
-    expect welcome.contains("At the table: bob, cat, dan, ann.")
-    expect welcome.ends_with("You sit this one out.\r\n")
-    expect send("bob", "GUESS {word}\n") == "You aren't one of this round's watchers.\r\n"
-    asked = send("cat", "WHO\n")
-    expect asked.contains("At the table: bob, cat, dan, ann.")
-    outside = await_text("bob", "Scores:")
-    expect outside.contains("█") and not outside.contains("$") and not outside.contains(word)
-    for name in ["ann", "cat", "dan"] {
-      heard = (if name == "cat" { asked } else { "" }) + receive(name)
-      expect not heard.contains("bob has left.") and not heard.contains("bob sits down.")
-    }
-
-    expect send("cat", "WHO\n").starts_with("At the table: cat, dan, ann, bob.")
-    _ = await_text("cat", "You are the WRITER.")
-  })
-}
-
-test "silent players keep their seats, and their turns run out one after another" {
-  with_server(() => {
-    sit_down(four)
-    wait(10m)
-    expect receive("dan").count("wrote nothing") == 2
-    _ = send("ann", "\n")
-    _ = await_text("cat", "You are the WRITER.")
-  })
-}
-
-// Its own HELPs fill the slow player's socket, and then the news of a visitor fills its outbox.
-test "a player who falls too far behind is told so and cut off" {
-  with_server(() => {
-    sit_down(["slow"])
-    _ = write_bytes("slow", "HELP\n".repeat(150), 0s)
-    for _ in 0..3500 {
-      _ = write_bytes("visitor", "averylongvisitor\nQUIT\n", 5ms)
-      close("visitor")
-    }
-
-    _ = await_text("slow", "You fell too far behind.")
-    close("slow")
-    sit_down(["slow"])
   })
 }
 

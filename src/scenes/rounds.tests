@@ -1,0 +1,131 @@
+// Rounds as their players' connections see them: the moves, the secrets and the turns.
+import tasks
+import server/scenarios { close, wait }
+import ../main { await_text, await_word, four, light_a_star, receive, send, sit_down, with_server }
+
+with scenarios
+
+test "a round is played over the network, a letter every three seconds" {
+  with_server(() => {
+    sit_down(four)
+    word = light_a_star("ann")
+    wait(15s)
+    expect receive("cat").contains("You are a WATCHER.")
+    expect receive("bob").ends_with("5 of 10 letters left, 2 still waiting. GUESS now for 55.\r\n")
+    expect send("cat", "LOOK\r\n").ends_with("You have one GUESS, for 55 points.\r\n")
+    expect send("cat", "GUESS {word}\r\n").starts_with("Right!")
+    expect not receive("dan").contains(word)
+    close("dan")
+    expect receive("ann").contains("Scores: ann 55, cat 55, bob 0, dan 0.")
+    _ = await_text("bob", "You are the WRITER.")
+  })
+}
+
+test "a watcher who races the black hole is either safe or swallowed, and is told which" {
+  with_server(() => {
+    sit_down(four)
+    word = light_a_star("ann")
+    _ = send("cat", "LOOK\n")
+    replies = simulate(only: [], () => tasks.map(["cat", "bob"], name => {
+      send(name, "GUESS {word}\nGUESS {word}\n")
+    }))
+
+    ending = receive("ann")
+    expect ending.count("THE BLACK HOLE HAS THE WORD.") == 1
+    is_safe = replies[0].contains("Right!")
+    expect ending.contains(if is_safe { "+10  cat guessed" } else { "+0  cat was swallowed" })
+  })
+}
+
+// Secrets.
+
+// Every letter of the clue is a `$`, which nothing else that the server says has.
+test "each connection is sent only its own secrets" {
+  with_server(() => {
+    sit_down(four)
+    _ = receive("nameless")
+    word = await_word("ann")
+    _ = send("ann", "CLUE $$$$$ $$$$$\n")
+    inside = await_text("bob", "6 of 10 letters left")
+    expect inside.count("$") == 1 + 2 + 3 + 4
+    looked = send("cat", "LOOK\n")
+    expect looked.count("$") == 6
+    expect not "{inside}{looked}".contains(word)
+
+    // Whoever takes the black hole's name gets neither its letters nor the reveal.
+    close("bob")
+    sit_down(["bob"])
+    close("cat")
+    expect send("dan", "LOOK\n").count("$") == 6
+    expect send("dan", "GUESS {word}\n").contains("The word was {word}")
+    outside = await_text("bob", "Scores:")
+    expect not outside.contains("$") and not outside.contains(word)
+    expect receive("nameless") == ""
+  })
+}
+
+// The black hole's leaving.
+
+test "a black hole that quits and comes back sits out, unannounced, at the back of the line" {
+  with_server(() => {
+    sit_down(four)
+    word = await_word("ann")
+    _ = send("ann", "CLUE $$$$$ $$$$$\n")
+    _ = await_text("bob", "9 of 10 letters left")
+    expect send("bob", "QUIT\n") == "Goodbye.\r\n"
+    close("bob")
+    wait(3s)
+    welcome = send("bob", "bob\n")
+    expect welcome.contains("At the table: bob, cat, dan, ann.")
+    expect welcome.ends_with("You sit this one out.\r\n")
+    expect send("bob", "GUESS {word}\n") == "You aren't one of this round's watchers.\r\n"
+    asked = send("cat", "WHO\n")
+    expect asked.contains("At the table: bob, cat, dan, ann.")
+    outside = await_text("bob", "Scores:")
+    expect outside.contains("█") and not outside.contains("$") and not outside.contains(word)
+    for name in ["ann", "cat", "dan"] {
+      heard = (if name == "cat" { asked } else { "" }) + receive(name)
+      expect not heard.contains("bob has left.") and not heard.contains("bob sits down.")
+    }
+
+    expect send("cat", "WHO\n").starts_with("At the table: cat, dan, ann, bob.")
+    _ = await_text("cat", "You are the WRITER.")
+  })
+}
+
+test "a black hole that quits as the round ends is announced once, and never before the reveal" {
+  with_server(() => {
+    sit_down(four)
+    word = light_a_star("ann")
+    close("dan")
+    _ = send("cat", "LOOK\n")
+    _ = simulate(only: [], () => tasks.map(["cat", "bob"], name => {
+      send(name, if name == "bob" { "QUIT\n" } else { "GUESS {word}\n" })
+    }))
+
+    (before, after) = receive("ann").cut_text("The word was")
+    expect not before.contains("bob has left.") and after?.count("bob has left.") == 1
+  })
+}
+
+// Turns and scores.
+
+test "the writer's dropped connection passes the turn on" {
+  with_server(() => {
+    sit_down(four)
+    _ = await_text("ann", "You are the WRITER.")
+    close("ann")
+    wait(18s)
+    expect receive("bob").contains("You are the WRITER.")
+  })
+}
+
+test "silent players keep their seats, and their turns run out one after another" {
+  with_server(() => {
+    sit_down(four)
+    wait(10m)
+    expect receive("dan").count("wrote nothing") == 2
+    _ = send("ann", "\n")
+    _ = await_text("cat", "You are the WRITER.")
+  })
+}
