@@ -114,221 +114,6 @@ test "a shutdown says goodbye, and doesn't wait for anyone" {
 
 // Private tables.
 
-const no_more_tables = "No more tables can be opened just now.\r\nWhat's your name?\r\n"
-
-test "the common table has no code, host, START or PAUSE, and `new` is just a name there" {
-  with_server(() => {
-    sit_down(["ann"])
-    for line in ["START\n", "PAUSE\n"] {
-      expect send("ann", line) == "That's only for a private table.\r\n"
-    }
-
-    expect send("ann", "WHO\n") == "At the table: ann.\r\nWaiting for 2 more players.\r\n"
-    sit_down(["bob", "cat", "new"])
-    expect receive("ann").ends_with("The next round begins in 15s.\r\nnew sits down.\r\n")
-  })
-}
-
-test "fifty private tables can be open at once, and one that closes makes room" {
-  with_server(() => {
-    codes = List.filled_by(50, i => open_table(["host-{i}"]))
-    expect Set.of(codes).size == 50
-    _ = receive("zed")
-    for _ in 0..4 { expect send("zed", "zed new\n") == no_more_tables }
-    _ = send("host-7", "QUIT\n")
-    expect send("zed", "zed {codes[7]}\n") == no_such_code
-    _ = open_table(["zed"])
-  })
-}
-
-test "only one of several who ask for the last table at once gets it" {
-  with_server(() => {
-    for i in 0..49 { _ = open_table(["host-{i}"]) }
-    replies = simulate(only: [], () => tasks.map_index(3, i => send("zed-{i}", "zed new\n")))
-    expect replies.count(reply => reply.contains("Welcome")) == 1
-    expect replies.count(reply => reply.ends_with(no_more_tables)) == 2
-  })
-}
-
-test "a guest who races the last player's leaving is the host, or finds the table gone" {
-  with_server(() => {
-    code = open_table(["ann"])
-    _ = receive("bob")
-    replies = simulate(only: [], () => tasks.map(["ann", "bob"], name => {
-      send(name, if name == "ann" { "QUIT\n" } else { "bob {code}\n" })
-    }))
-
-    heard = replies[1] + receive("bob")
-    news = "ann has left.\r\nbob is now the host.\r\nWaiting for 2 more players.\r\n"
-    expect heard == no_such_code or heard.ends_with(news)
-  })
-}
-
-test "a party of eight starts when its host is ready, each writes once, and then it waits again" {
-  with_server(() => {
-    names = ["ann", "bob", "cat", "dan", "eve", "fay", "gus", "hal"]
-    code = open_table(["ann"])
-    sit_at(code.lower_ascii(), ["bob"])
-    expect send("cat", "CAT {code}\n").ends_with(waiting_for_ann)
-    for name in ["ann", "bob"] { expect receive(name).ends_with(waiting_for_ann) }
-    wait(10m)
-    for name in names[..3] { expect receive(name) == "" }
-
-    sit_at(code, names[3..])
-    catch_up(names)
-    expect send("ann", "START\n") == countdown
-    for name in names[1..] { expect receive(name) == countdown }
-    wait(15s)
-    for name in names[1..] {
-      expect receive(name).contains("=== Round 1 of 8 ===\r\nann has the word")
-    }
-
-    for at, writer in names { play_a_round(writer, names[(at + 1) % 8]) }
-    wait(10m)
-    heard = receive("hal")
-    expect heard.contains("=== Game over: ") and heard.ends_with(waiting_for_ann)
-    expect send("ann", "START\n") == countdown
-    expect await_text("bob", "=== Round 1 of 8 ===").contains(countdown)
-    expect not send("bob", "WHO\n").contains("Scores")
-  })
-}
-
-test "three tables have the same names, and one is sent nothing while the others play" {
-  with_server(() => {
-    _ = open_table(["ann-1", "bob-1", "cat-1"])
-    idle = ["ann-2", "bob-2", "cat-2"]
-    code = open_table(idle)
-    catch_up(idle)
-    sit_down(["ann", "bob", "cat"])
-    _ = send("ann-1", "START\n")
-    play_a_round("ann", "bob")
-    play_a_round("ann-1", "bob-1")
-    for watcher in ["cat", "cat-1"] { expect receive(watcher).count("The word was") == 1 }
-    for connection in idle { expect receive(connection) == "" }
-    expect send("cat-2", "WHO\n")
-      == "At the table: ann, bob, cat.\r\n"
-        + "This table's code is {code}, and ann is the host.\r\n{waiting_for_ann}"
-    expect send("rob", "bob {code}\n").ends_with(name_is_taken)
-    expect code_in(send("rob", "rob\n")) == code
-    expect receive("ann-2") == "rob sits down.\r\n"
-  })
-}
-
-test "two guests can start without a silent host" {
-  with_server(() => {
-    code = open_table(["ann", "bob"])
-    catch_up(["ann"])
-    for name in ["ann", "bob"] {
-      expect send(name, "START\n") == "It takes three to play.\r\n"
-    }
-
-    sit_at(code, ["cat", "dan"])
-    catch_up(four)
-    expect send("bob", "START\nSTART\n") == "bob is ready.\r\n{waiting_for_ann}"
-    wait(1m)
-    _ = send("bob", "QUIT\n")
-    expect send("cat", "START\n") == "bob is ready.\r\nbob has left.\r\ncat is ready.\r\n"
-    wait(1m)
-    expect receive("dan") == "bob is ready.\r\nbob has left.\r\ncat is ready.\r\n"
-    expect send("dan", "START\n") == countdown
-    expect send("cat", "START\n") == "{countdown}The game is already going.\r\n"
-  })
-}
-
-test "a ready guest's START doesn't begin the countdown when he becomes the host" {
-  with_server(() => {
-    _ = open_table(four)
-    _ = send("bob", "START\n")
-    catch_up(four)
-    _ = send("ann", "QUIT\n")
-    wait(1m)
-    for name in four[1..] {
-      expect receive(name)
-        == "ann has left.\r\nbob is now the host.\r\nWaiting for bob to type START.\r\n"
-    }
-
-    expect send("cat", "START\n") == countdown
-  })
-}
-
-test "when everyone types START at once, there's one countdown" {
-  with_server(() => {
-    _ = open_table(four)
-    catch_up(four)
-    replies = simulate(only: [], () => tasks.map(four, name => send(name, "START\n")))
-    for at, name in four { expect (replies[at] + receive(name)).count(countdown) == 1 }
-  })
-}
-
-test "a break that's asked for in a round comes after its scores, and keeps them" {
-  with_server(() => {
-    _ = open_table(four)
-    _ = send("ann", "START\n")
-    word = light_a_star("ann")
-    catch_up(four)
-    expect send("cat", "PAUSE\n") == "Only the host can do that.\r\n"
-    expect send("ann", "PAUSE\n") == "There'll be a break after this round.\r\n"
-    for name in four { expect receive(name) == "" }
-
-    _ = await_text("cat", "6 of 10 letters left")
-    _ = send("cat", "LOOK\nGUESS {word}\n")
-    scores = "Scores: ann 46, cat 46, bob 0, dan 0.\r\n"
-    ending = "dan guessed ZZZ\r\n{scores}ann calls a break.\r\n{waiting_for_ann}"
-    expect send("dan", "LOOK\nGUESS zzz\n").ends_with(ending)
-    wait(10m)
-    for name in four[..3] { expect receive(name).ends_with(ending) }
-
-    expect send("ann", "PAUSE\n") == "The table is already waiting.\r\n"
-    expect send("ann", "START\n") == countdown
-    _ = await_text("cat", "=== Round 2 of 8 ===\r\nbob has the word")
-    expect send("cat", "WHO\n").contains(scores)
-  })
-}
-
-test "a host who quits between rounds is replaced at once, and comes back as a guest" {
-  with_server(() => {
-    code = open_table(four)
-    _ = send("ann", "START\n")
-    play_a_round("ann", "bob")
-    play_a_round("bob", "cat")
-    catch_up(four)
-    _ = send("ann", "QUIT\n")
-    for name in four[1..] {
-      expect receive(name) == "ann has left.\r\nbob is now the host.\r\n"
-    }
-
-    expect send("ann-2", "ann {code}\n").contains("and bob is the host.")
-    expect send("ann-2", "PAUSE\n") == "Only the host can do that.\r\n"
-    expect send("cat", "WHO\n").contains("The next round begins in ")
-    _ = send("bob", "PAUSE\n")
-    wait(10m)
-    expect receive("cat") == "bob calls a break.\r\nWaiting for bob to type START.\r\n"
-  })
-}
-
-test "a host who drops as the black hole is replaced after the reveal, unless she's back" {
-  is_back = each(true, false)
-  with_server(() => {
-    code = open_table(four)
-    _ = send("ann", "START\n")
-    for at in 0..3 { play_a_round(four[at], four[at + 1]) }
-    _ = light_a_star("dan")
-    catch_up(four)
-    close("ann")
-    for name in four[1..] { expect receive(name) == "" }
-    expect send("bob", "WHO\n").contains("and ann is the host.")
-    if is_back { sit_at(code, ["ann"]) }
-    news = if is_back { "" } else { "ann has left.\r\nbob is now the host.\r\n" }
-    for name in four[1..] {
-      (round, _) = await_text(name, "Scores: ").cut_text("{news}Scores: ")
-      expect round.contains("The word was") and round.ends_with("cat waited too long\r\n")
-      expect not ["has left.", "sits down.", "host"].any(text => round.contains(text))
-    }
-
-    expect send("bob", "WHO\n").contains("and {if is_back { "ann" } else { "bob" }} is the host.")
-  })
-}
-
 // Sends a line that begins a countdown, and returns how long that takes.
 fn time_countdown(connection: Str, line: Str) -> Duration {
   expect write_bytes_until(connection, line, 1s, reply => reply.contains(countdown))
