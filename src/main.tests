@@ -1,6 +1,6 @@
 // A scene is a test that runs the real main on a simulated network and clock. This file has the
 // helpers that the scenes in scenes/ share, and then the scenes about the process itself.
-import server/scenarios { checkpoint, close, send_sigterm, write_bytes }
+import server/scenarios { checkpoint, close, run_command, send_sigterm, write_bytes }
 
 with scenarios
 
@@ -102,6 +102,23 @@ pub fn play_a_round(writer: Str, hole: Str) {
 }
 
 // The process itself.
+
+test "a pace that's out of range is refused" {
+  pace = each("9ms", "61s")
+  scenarios.run(main, autostart: false, () => {
+    outcome = run_command("--listen 127.0.0.1:8090 --pace {pace}")
+    expect outcome.exit_code == 2 and outcome.stderr.contains("--pace must be 10ms to 1m")
+  })
+}
+
+test "the pace scales the times that players are told" {
+  scenarios.run(main, settings: ["--listen", "127.0.0.1:8090", "--pace", "1s"], () => {
+    sit_down(four[..3])
+    heard = await_text("ann", "The secret word is ")
+    expect heard.contains("The next round begins in 5s.")
+    expect heard.contains("You have 30s to type CLUE and then a clue of 10 to 40 letters.")
+  })
+}
 
 test "a shutdown says goodbye, and doesn't wait for anyone" {
   with_server(() => {

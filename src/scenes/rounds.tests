@@ -1,7 +1,10 @@
 // Rounds as their players' connections see them: the moves, the secrets and the turns.
 import tasks
 import server/scenarios { close, wait }
-import ../main { await_text, await_word, four, light_a_star, receive, send, sit_down, with_server }
+import ../main {
+  as_sent, await_text, await_word, catch_up, four, light_a_star, receive, send, sit_down,
+  with_server,
+}
 
 with scenarios
 
@@ -34,6 +37,67 @@ test "a watcher who races the black hole is either safe or swallowed, and is tol
     expect ending.count("THE BLACK HOLE HAS THE WORD.") == 1
     is_safe = replies[0].contains("Right!")
     expect ending.contains(if is_safe { "+10  cat guessed" } else { "+0  cat was swallowed" })
+  })
+}
+
+test "a clue that's odd or too long is refused in private, and one of forty letters is lit" {
+  with_server(() => {
+    sit_down(four[..3])
+    _ = await_word("ann")
+    catch_up(["bob"])
+    expect send("ann", "CLUE a nice café here\n")
+      == as_sent("A clue can have only A to Z, digits and plain punctuation. Try another.")
+    expect send("ann", "CLUE {"7".repeat(41)}\n")
+      == as_sent("A clue can have at most 40 letters. Try another.")
+    expect receive("bob") == ""
+
+    expect send("ann", "CLUE {"7".repeat(40)}\n") == as_sent("ann winds the clue into a star...")
+    expect await_text("ann", "40 of 40 letters left").starts_with(as_sent("""
+
+      ann's star is lit, and bob is the black hole.
+      All that you can do now is hope.
+      """))
+  })
+}
+
+test "a second look, guess or lean is refused, and the table hears only of the first" {
+  with_server(() => {
+    sit_down(four)
+    _ = light_a_star("ann")
+    catch_up(["cat", "dan"])
+    _ = send("cat", "LOOK\n")
+    expect send("cat", "LOOK\n") == as_sent("You've had your one look.")
+    expect send("cat", "GUESS zzz\n") == as_sent("That isn't the word.")
+    expect send("cat", "GUESS zzz\n") == as_sent("You've had your one guess.")
+
+    catch_up(["bob"])
+    expect send("bob", "GUESS zzz\n") == as_sent("""
+      That isn't the word. Nobody else knows that, and you can still LEAN.
+      The black hole has leaned closer.
+      """)
+    expect send("bob", "GUESS zzz\n") == as_sent("You've had your one guess.")
+    expect send("bob", "LEAN\n") == as_sent("You can't lean any closer just yet.")
+    expect receive("dan")
+      == as_sent("cat looks, for 10 points.\ncat has answered.\nThe black hole has leaned closer.")
+  })
+}
+
+test "the table hears one lean in each letter's time, even after the last letter" {
+  with_server(() => {
+    sit_down(four[..3])
+    _ = light_a_star("ann")
+    var heard = ""
+    while not heard.contains("The star has gone out.") {
+      heard = if heard.contains("still waiting") {
+        send("bob", "LEAN\nLEAN\n")
+      } else {
+        receive("bob")
+      }
+    }
+
+    (round, rest) = receive("cat").cut_text("The star has gone out.")
+    expect round.count("The black hole has leaned closer.") == 15
+    expect rest?.contains("leaned") == false
   })
 }
 
@@ -127,5 +191,22 @@ test "silent players keep their seats, and their turns run out one after another
     expect receive("dan").count("wrote nothing") == 2
     _ = send("ann", "\n")
     _ = await_text("cat", "You are the WRITER.")
+  })
+}
+
+test "a game in which nobody scores is won by the dark" {
+  with_server(() => {
+    names = four[..3]
+    sit_down(names)
+    var last_watcher_heard = ""
+    for round in 0..6 {
+      _ = light_a_star(names[round % 3])
+      last_watcher_heard = send(names[(round + 2) % 3], "LOOK\nGUESS zzz\n")
+    }
+
+    result = "=== Game over: Nobody scored, so the dark wins. ===\nScores: ann 0, bob 0, cat 0."
+    for heard in [receive("ann"), last_watcher_heard, receive("cat")] {
+      expect heard.contains(as_sent(result))
+    }
   })
 }

@@ -1,8 +1,8 @@
 // Countdowns, and what a table says that it's waiting for.
 import server/scenarios { wait, write_bytes_until }
 import ../main {
-  as_sent, await_word, catch_up, countdown, four, light_a_star, open_table, receive, send, sit_at,
-  sit_down, waiting_for_ann, with_server,
+  as_sent, await_text, await_word, catch_up, countdown, four, light_a_star, open_table, receive,
+  send, sit_at, sit_down, waiting_for_ann, with_server,
 }
 
 with scenarios
@@ -54,6 +54,18 @@ test "when someone leaves a table that's short of players, the rest are told how
       == as_sent("bob has left.\ncat is now the host.\nWaiting for 1 more player.")
     sit_down(["sam", "eve"])
     expect news_of_quitting("sam", "eve") == as_sent("sam has left.\nWaiting for 2 more players.")
+  })
+}
+
+test "no new count is sent when an away player comes back and the table is still short" {
+  with_server(() => {
+    sit_down(four[..3])
+    _ = await_text("ann", "Time is up. You'll sit out until you press Enter.")
+    expect news_of_quitting("cat", "bob") == as_sent("cat has left.\nWaiting for 2 more players.")
+    catch_up(["ann"])
+    expect send("ann", "\n") == as_sent("ann is back.")
+    expect receive("bob") == as_sent("ann is back.")
+    expect send("bob", "WHO\n") == as_sent("At the table: bob, ann.\nWaiting for 1 more player.")
   })
 }
 
