@@ -1,6 +1,9 @@
 // The table: it deals rounds, runs them, and decides what each player is told. It has no clock and
 // no sockets. Time comes in as calls of `beat`, and what it has to say is left in its mail.
-part terms, starting, recalling, secrecy, proofs/secrecy
+
+// Nothing in these parts runs.
+part proofs/terms, proofs/events
+part proofs/secrecy, proofs/secrecy_lemmas, proofs/starting, proofs/recalling
 
 import random
 import ./command { Command }

@@ -1,508 +1,195 @@
-// The lemmas for secrecy.stet, one for each of Game's steps. A claim can't call a method that
-// edits, so each step also has a version here that returns the changed Game.
+// Proves that nobody is sent text that they haven't earned. It compares two tables that look alike
+// from outside and have different secrets, so a leak in any spelling would make their mail differ.
+// Nothing here runs. The lemmas are in secrecy_lemmas.stet.
 part of game
 
-// What's put into words.
-
-proof fn situation_hides(one: Game, other: Game, reader: Player) {
-  require one.looks_like(other), one.on_show_to(reader) == other.on_show_to(reader)
-  claim one.situation(reader) == other.situation(reader)
-}
-
-proof fn who_hides(one: Game, other: Game) {
-  require one.looks_like(other)
-  claim one.who_is_here() == other.who_is_here()
-}
-
-proof fn role_hides(one: Round, other: Round, reader: Player) {
-  require one.looks_like(other)
-  require one.may_guess_as_hole(reader) == other.may_guess_as_hole(reader)
-  claim wording.role(one, reader) == wording.role(other, reader)
-}
-
-proof fn screen_hides(one: Round, other: Round, reader: Player, pace: Duration) {
-  require one.looks_like(other)
-  require reader != one.hole
-    or (one.swallowed() == other.swallowed()
-      and one.may_guess_as_hole(reader) == other.may_guess_as_hole(reader))
-  claim wording.screen(one, reader, pace) == wording.screen(other, reader, pace)
-
-  alike_rounds_end_alike(one, other)
-}
-
-proof fn ending_hides(one: Round, other: Round, reader: Player) {
-  require one.looks_like(other), not one.has_role(reader)
-  claim wording.ending(one, reader) == wording.ending(other, reader)
-
-  alike_rounds_end_alike(one, other)
-}
-
-// The end of a phase.
-
-fn Game.scored(take self, round: Round) -> Game {
-  proved require round.is_over()
-
-  @score(round)
-  self
-}
-
-proof fn score_hides(one: Game, other: Game, round: Round, other_round: Round, reader: Player) {
-  require one.looks_like(other), round.looks_like(other_round)
-  require round.is_over(), other_round.is_over()
-  claim if one.scored(round) returns a and other.scored(other_round) returns b {
-    hides(one, other, a, b, reader, true)
-  }
-
-  alike_rounds_end_alike(round, other_round)
-}
-
-fn Game.told_ending(take self, round: Round) -> Game {
-  @tell_ending(round)
-  @tell_if_gone(round.hole)
-  self
-}
-
-fn Game.hosted(take self) -> Game {
-  @replace_absent_host()
-  self
-}
-
-proof fn new_host_hides(one: Game, other: Game, reader: Player) {
-  require one.looks_like(other)
-  claim if one.hosted() returns a and other.hosted() returns b {
-    hides(one, other, a, b, reader, true)
-  }
-}
-
-fn Game.finished(take self, round: Round) -> Game {
-  proved require round.is_over() and @scores is not none
-
-  @finish(round)
-  self
-}
-
-proof fn finish_hides(one: Game, other: Game, round: Round, other_round: Round, reader: Player) {
-  require one.scores is not none
-  require one.looks_like(other),
-    round.looks_like(other_round),
-    round.is_over(),
-    other_round.is_over()
-  claim if one.finished(round) returns a and other.finished(other_round) returns b {
-    hides(one, other, a, b, reader, not round.has_role(reader))
-  }
-
-  alike_rounds_end_alike(round, other_round)
-  if not round.has_role(reader) { ending_hides(round, other_round, reader) }
-
-  told = one.told_ending(round)
-  other_told = other.told_ending(other_round)
-  prove hides(one, other, told, other_told, reader, not round.has_role(reader))
-  new_host_hides(told, other_told, reader)
-  score_hides(told.hosted(), other_told.hosted(), round, other_round, reader)
-}
-
-fn Game.settled(take self) -> Game {
-  proved require @is_sound()
-
-  @settle()
-  self
-}
-
-proof fn settle_hides(one: Game, other: Game, reader: Player) {
-  require one.looks_like(other), one.is_sound(), other.is_sound()
-  claim if one.settled() returns a and other.settled() returns b {
-    hides(one, other, a, b, reader, not has_played_out(one, a, reader))
-  }
-
-  if one.phase is :falling(round) and other.phase is :falling(other_round) {
-    alike_rounds_end_alike(round, other_round)
-    if round.is_over() { finish_hides(one, other, round, other_round, reader) }
-  }
-}
-
-// Coming and going.
-
-proof fn join_hides(one: Game, other: Game, name: Text, reader: Player) {
+// The tables still look alike afterward, so the same goes for the next event, and for every later
+// round. A round's own players earn its secrets as it ends, so what they're sent then is left out.
+pub proof fn nobody_is_sent_unearned_text(
+  one: Game,
+  other: Game,
+  event: Event,
+  other_event: Event,
+  reader: Player,
+) {
   require one.is_settled(), other.is_settled(), one.looks_like(other)
-  claim if one.after(:joins(name)) returns a and other.after(:joins(name)) returns b {
-    hides(one, other, a, b, reader, one.on_show_to(reader) == other.on_show_to(reader))
+  require events_look_alike(one, other, event, other_event, reader)
+
+  claim if one.after(event) returns a and other.after(other_event) returns b {
+    earns_same = one.on_show_to(reader) == other.on_show_to(reader)
+      and a.on_show_to(reader) == b.on_show_to(reader)
+      and one.look_by(reader, event) == other.look_by(reader, event)
+      and identical(one.recalled_by(reader, event), other.recalled_by(reader, event))
+    hides(one, other, a, b, reader, earns_same and not has_played_out(one, a, reader))
   }
 
-  if one.after(:joins(name)) returns a and other.after(:joins(name)) returns b {
-    prove a.looks_like(b)
-    who_hides(a, b)
-    prove a.on_show_to(reader) == one.on_show_to(reader)
-      and b.on_show_to(reader) == other.on_show_to(reader)
-    if a.on_show_to(reader) == b.on_show_to(reader) { situation_hides(a, b, reader) }
-  }
-}
-
-fn Game.unseated(take self, player: Player) -> Game {
-  @unseat(player)
-  self
-}
-
-proof fn unseat_hides(one: Game, other: Game, player: Player, reader: Player) {
-  require one.looks_like(other)
-  claim if one.unseated(player) returns a and other.unseated(player) returns b {
-    hides(one, other, a, b, reader, true)
+  match event {
+    :joins(name) => join_hides(one, other, name, reader)
+    :leaves(player) => leave_hides(one, other, player, reader)
+    :types(player, command) => if other_event is :types(_, other_command) {
+      obey_hides(one, other, player, command, other_command, reader)
+    }
+    :beat => beat_hides(one, other, reader)
   }
 }
 
-proof fn leave_hides(one: Game, other: Game, player: Player, reader: Player) {
-  require one.is_settled(), other.is_settled(), one.looks_like(other)
-  claim if one.after(:leaves(player)) returns a and other.after(:leaves(player)) returns b {
-    hides(one, other, a, b, reader, not has_played_out(one, a, reader))
-  }
-
-  unseat_hides(one, other, player, reader)
-  settle_hides(one.unseated(player), other.unseated(player), reader)
+// Whether two tables that have become `a` and `b` still look alike, and have sent the reader the
+// same if the reader earned the same at both.
+spec fn hides(one: Game, other: Game, a: Game, b: Game, reader: Player, earns_same: Bool) -> Bool {
+  a.looks_like(b) and if earns_same and one.sent_same(other, reader) { a.sent_same(b, reader) }
 }
 
-// Commands.
-
-fn Game.woken(take self, player: Player) -> Game {
-  @wake(player)
-  self
+spec fn Game.sent_same(self, other: Game, reader: Player) -> Bool {
+  sent_to(reader, @mail) == sent_to(reader, other.mail)
 }
 
-proof fn wake_hides(one: Game, other: Game, player: Player, reader: Player) {
-  require one.looks_like(other)
-  claim if one.woken(player) returns a and other.woken(player) returns b {
-    hides(one, other, a, b, reader, true)
-      and identical(a.phase, one.phase)
-      and identical(b.phase, other.phase)
-  }
+// This leaves out the deck, the random numbers and the secrets of each round, which may all differ.
+spec fn Game.looks_like(self, other: Game) -> Bool {
+  @pace == other.pace
+    and @party == other.party
+    and identical(@seating, other.seating)
+    and @ahead_of_hole == other.ahead_of_hole
+    and identical(@scores, other.scores)
+    and match (@last_round, other.last_round) {
+      (some(last), some(other_last)) => last.value.looks_like(other_last.value)
+      (none, none) => true
+      else => false
+    }
+    and match (@phase, other.phase) {
+      (:gathering, :gathering) | (:waiting, :waiting) => true
+      (:resting(beats), :resting(other_beats)) => beats == other_beats
+      (:writing(draft), :writing(other_draft)) => draft.looks_like(other_draft)
+      (:falling(round), :falling(other_round)) => round.looks_like(other_round)
+      else => false
+    }
 }
 
-fn Game.carried_out(take self, player: Player, command: Command) -> Game {
-  @carry_out(player, command)
-  self
-}
-
-proof fn look_hides(one: Game, other: Game, player: Player, reader: Player) {
-  require one.looks_like(other)
-  claim if one.carried_out(player, :look) returns a and other.carried_out(player, :look) returns b {
-    hides(
-      one,
-      other,
-      a,
-      b,
-      reader,
-      one.look_by(reader, :types(player, :look)) == other.look_by(reader, :types(player, :look)),
-    )
-  } by {
-    cases reader == player, one.look_by(player, :types(player, :look)) is none
-  }
-
-  if one.phase is :falling(round) and other.phase is :falling(other_round) {
-    alike_rounds_end_alike(round, other_round)
-    prove round.watcher_stake() == other_round.watcher_stake()
+spec fn Draft.looks_like(self, other: Draft) -> Bool {
+  @writer == other.writer and @beats_left == other.beats_left and match (@star, other.star) {
+    (some(star), some(other_star)) => star.looks_like(other_star)
+    (none, none) => true
+    else => false
   }
 }
 
-proof fn hole_guess_hides(
+spec fn Finished.looks_like(self, other: Finished) -> Bool {
+  @number == other.number and @rounds == other.rounds and @round.looks_like(other.round)
+}
+
+// The writer earns the word. The black hole earns the fallen letters, and knows if it has guessed.
+spec type OnShow = nothing | word(Text) | swallowed(marks: List<Mark>, has_guess: Bool)
+
+spec fn Game.on_show_to(self, reader: Player) -> OnShow {
+  match @phase {
+    :writing(draft) if reader == draft.writer => :word(draft.word)
+    :falling(round) if reader == round.hole =>
+      :swallowed(round.swallowed(), round.may_guess_as_hole(reader))
+    else => :nothing
+  }
+}
+
+// A watcher's one look earns what the star has left just then.
+spec fn Game.look_by(self, reader: Player, event: Event) -> [Mark]? {
+  :falling(round) = @phase else return none
+  is_look = event == :types(reader, :look) and round.watchers.get(reader) is some(:holding)
+  if is_look { round.remains() } else { none }
+}
+
+// LAST earns all of the last finished round, for someone who had a role in it.
+spec fn Game.recalled_by(self, reader: Player, event: Event) -> Round? {
+  last = try @last_round
+  if event == :types(reader, :last) and last.round.has_role(reader) { last.round } else { none }
+}
+
+spec fn has_played_out(before: Game, after: Game, reader: Player) -> Bool {
+  before.phase is :falling(round) and round.has_role(reader) and after.phase is not :falling(_)
+}
+
+spec fn events_look_alike(
+  one: Game,
+  other: Game,
+  event: Event,
+  other_event: Event,
+  reader: Player,
+) -> Bool {
+  match (event, other_event) {
+    (:types(player, command), :types(other_player, other_command)) => player == other_player
+      and commands_look_alike(one, other, player, command, other_command, reader)
+    else => event == other_event
+  }
+}
+
+// Other players may type different clues and guesses at the two tables, to the same effect.
+spec fn commands_look_alike(
   one: Game,
   other: Game,
   player: Player,
-  text: Text,
-  other_text: Text,
+  a: Command,
+  b: Command,
   reader: Player,
-) {
-  require one.looks_like(other)
-  require commands_look_alike(one, other, player, :guess(text), :guess(other_text), reader)
-  require one.phase is :falling(round) and player == round.hole
-  claim if one.carried_out(player, :guess(text)) returns a
-      and other.carried_out(player, :guess(other_text)) returns b {
-    hides(one, other, a, b, reader, one.on_show_to(reader) == other.on_show_to(reader))
-  } by {
-    cases reader == player, one.verdict(player, text) is none
-  }
-
-  if one.phase is :falling(round) and other.phase is :falling(other_round) {
-    alike_rounds_end_alike(round, other_round)
+) -> Bool {
+  (player != reader or a == b) and match (a, b) {
+    (:clue(text), :clue(other_text)) =>
+      one.letters_wound(player, text) == other.letters_wound(player, other_text)
+    (:guess(text), :guess(other_text)) =>
+      one.verdict(player, text) == other.verdict(player, other_text)
+    else => a == b
   }
 }
 
-proof fn miss_hides(game: Game, hole: Player, guess: Text, reader: Player) {
-  require game.phase is :falling(round) and hole == round.hole and not round.is_over()
+// This is none for a clue that's refused. Only the writer's may depend on the word.
+spec fn Game.letters_wound(self, player: Player, clue: Text) -> Int? {
+  :writing(draft) = @phase else return none
+  if player != draft.writer or draft.star is not none or words.gives_away(clue, draft.word) {
+    return none
+  }
+
+  Star(clue).size() catch _ { none }
+}
+
+// This is none unless the player has a guess to spend, so nobody gets a verdict for nothing.
+spec fn Game.verdict(self, player: Player, text: Text) -> Bool? {
+  :falling(round) = @phase else return none
+  has_guess = round.may_guess_as_hole(player) or round.watchers.get(player) is some(:looked(_))
+  if has_guess and words.parse_guess(text) is some(guess) { round.is_word(guess) } else { none }
+}
+
+// At any point in a round, everyone else is sent the same whether the black hole misses or leans.
+// The table then looks alike either way, so nothing later tells them apart until the reveal.
+pub proof fn miss_looks_like_lean(game: Game, hole: Player, guess: Text, reader: Player) {
+  require game.is_settled(), game.phase is :falling(round) and hole == round.hole
   require game.verdict(hole, guess) == false
-  claim if game.carried_out(hole, :guess(guess)) returns a
-      and game.carried_out(hole, :lean) returns b {
-    hides(game, game, a, b, reader, reader != hole)
-      and a.phase is :falling(round)
-      and not round.is_over()
+
+  claim if game.after(:types(hole, :guess(guess))) returns missed
+      and game.after(:types(hole, :lean)) returns leaned {
+    missed.looks_like(leaned) and (reader == hole or missed.sent_same(leaned, reader))
   }
+
+  awake = game.woken(hole)
+  miss_hides(awake, hole, guess, reader)
+  settle_hides(awake.carried_out(hole, :guess(guess)), awake.carried_out(hole, :lean), reader)
 }
 
-proof fn watcher_guess_hides(
-  one: Game,
-  other: Game,
-  player: Player,
-  text: Text,
-  other_text: Text,
-  reader: Player,
-) {
-  require one.looks_like(other)
-  require commands_look_alike(one, other, player, :guess(text), :guess(other_text), reader)
-  require one.phase is :falling(round) and player != round.hole
-  claim if one.carried_out(player, :guess(text)) returns a
-      and other.carried_out(player, :guess(other_text)) returns b {
-    hides(one, other, a, b, reader, true)
-  } by {
-    cases reader == player, one.verdict(player, text) is none
+// When the black hole leaves, or a latecomer comes or goes under its name, nobody else is sent
+// anything, and the round, the scores and what WHO says all stay as they were.
+pub proof fn hole_comes_and_goes_unseen(game: Game, round: Round, event: Event, reader: Player) {
+  require game.is_settled(), game.phase is :falling(lit) and identical(lit, round)
+  require reader.name != round.hole.name
+  require match event {
+    :joins(name) => name == round.hole.name
+    :leaves(player) => player.name == round.hole.name and not round.watchers.has(player)
+    :types(_, _) | :beat => false
   }
 
-  if one.phase is :falling(round) and other.phase is :falling(other_round) {
-    alike_rounds_end_alike(round, other_round)
-    if reader == player and one.verdict(player, text) is not none {
-      guess = words.parse_guess(text) else ""
-      prove round.is_word(guess) == other_round.is_word(guess)
-      prove round.watchers.get(player) == other_round.watchers.get(player)
-      prove round.watchers.get(player) is some(:looked(_))
-    }
-  }
-}
-
-proof fn last_hides(one: Game, other: Game, player: Player, reader: Player) {
-  require one.looks_like(other)
-  claim if one.carried_out(player, :last) returns a and other.carried_out(player, :last) returns b {
-    hides(
-      one,
-      other,
-      a,
-      b,
-      reader,
-      identical(
-        one.recalled_by(reader, :types(player, :last)),
-        other.recalled_by(reader, :types(player, :last)),
-      ),
-    )
+  claim if game.after(event) returns later {
+    later.sent_same(game, reader)
+      and identical(later, Game { ..game, seating: later.seating, mail: later.mail })
   }
 
-  if one.last_round is some(last)
-      and other.last_round is some(other_last)
-      and not last.round.has_role(player) {
-    ending_hides(last.round, other_last.round, player)
+  claim if game.after(event) returns later { later.who_is_here() == game.who_is_here() }
+
+  if game.after(event) returns later {
+    prove later.seating.differs_only_in(round.hole.name, game.seating)
+    seating.labels_hide_the_hole(later.seating, game.seating, round.hole, game.ahead_of_hole)
   }
-}
-
-proof fn carry_out_hides(
-  one: Game,
-  other: Game,
-  player: Player,
-  command: Command,
-  other_command: Command,
-  reader: Player,
-) {
-  require one.looks_like(other),
-    commands_look_alike(one, other, player, command, other_command, reader)
-  claim if one.carried_out(player, command) returns a
-      and other.carried_out(player, other_command) returns b {
-    hides(
-      one,
-      other,
-      a,
-      b,
-      reader,
-      one.on_show_to(reader) == other.on_show_to(reader)
-        and one.look_by(reader, :types(player, command))
-          == other.look_by(reader, :types(player, command))
-        and identical(
-          one.recalled_by(reader, :types(player, command)),
-          other.recalled_by(reader, :types(player, command)),
-        ),
-    )
-  } by {
-    cases command
-  }
-
-  if one.phase is :falling(round) and other.phase is :falling(other_round) {
-    alike_rounds_end_alike(round, other_round)
-  }
-
-  if command is :look { look_hides(one, other, player, reader) }
-  if command is :last { last_hides(one, other, player, reader) }
-  if command is :guess(text)
-      and other_command is :guess(other_text)
-      and one.phase is :falling(round) {
-    if player == round.hole {
-      hole_guess_hides(one, other, player, text, other_text, reader)
-    } else {
-      watcher_guess_hides(one, other, player, text, other_text, reader)
-    }
-  }
-}
-
-proof fn obey_hides(
-  one: Game,
-  other: Game,
-  player: Player,
-  command: Command,
-  other_command: Command,
-  reader: Player,
-) {
-  require one.is_settled(),
-    other.is_settled(),
-    one.looks_like(other),
-    commands_look_alike(one, other, player, command, other_command, reader)
-  claim if one.after(:types(player, command)) returns a
-      and other.after(:types(player, other_command)) returns b {
-    hides(
-      one,
-      other,
-      a,
-      b,
-      reader,
-      one.on_show_to(reader) == other.on_show_to(reader)
-        and one.look_by(reader, :types(player, command))
-          == other.look_by(reader, :types(player, command))
-        and identical(
-          one.recalled_by(reader, :types(player, command)),
-          other.recalled_by(reader, :types(player, command)),
-        )
-        and not has_played_out(one, a, reader),
-    )
-  }
-
-  wake_hides(one, other, player, reader)
-  carry_out_hides(one.woken(player), other.woken(player), player, command, other_command, reader)
-  settle_hides(
-    one.woken(player).carried_out(player, command),
-    other.woken(player).carried_out(player, other_command),
-    reader,
-  )
-}
-
-// Beats.
-
-fn Game.advanced(take self) -> Game {
-  proved require @is_settled()
-
-  @advance()
-  self
-}
-
-proof fn deal_hides(one: Game, other: Game, reader: Player) {
-  require one.is_settled(), other.is_settled(), one.looks_like(other), one.phase is :resting(_)
-  claim if one.advanced() returns a and other.advanced() returns b {
-    hides(one, other, a, b, reader, a.on_show_to(reader) == b.on_show_to(reader))
-  }
-
-  if one.advanced() returns a and other.advanced() returns b {
-    prove a.looks_like(b)
-    if a.on_show_to(reader) == b.on_show_to(reader) { situation_hides(a, b, reader) }
-  }
-}
-
-fn Game.waited_on(take self, draft: Draft) -> Game {
-  proved require @is_settled() and @phase == :writing(draft) and draft.star is none
-
-  @wait_on(draft)
-  self
-}
-
-proof fn wait_hides(one: Game, other: Game, draft: Draft, other_draft: Draft, reader: Player) {
-  require one.is_settled(), other.is_settled(), one.looks_like(other)
-  require one.phase == :writing(draft), other.phase == :writing(other_draft), draft.star is none
-  claim if one.waited_on(draft) returns a and other.waited_on(other_draft) returns b {
-    hides(one, other, a, b, reader, true)
-  }
-}
-
-fn Game.lit(take self) -> Game {
-  proved require @is_settled()
-
-  if copy @phase is :writing(draft) and draft.star is some(star) { @light(draft, star) }
-  self
-}
-
-proof fn light_hides(one: Game, other: Game, reader: Player) {
-  require one.is_settled(), other.is_settled(), one.looks_like(other)
-  require one.phase is :writing(draft) and draft.star is not none
-  claim if one.lit() returns a and other.lit() returns b {
-    hides(one, other, a, b, reader, a.on_show_to(reader) == b.on_show_to(reader))
-  }
-
-  if one.lit() returns a and other.lit() returns b {
-    prove a.looks_like(b)
-    if a.phase is :falling(round)
-        and b.phase is :falling(other_round)
-        and a.on_show_to(reader) == b.on_show_to(reader) {
-      role_hides(round, other_round, reader)
-      screen_hides(round, other_round, reader, one.pace)
-      if a.seating.has(reader) {
-        prove a.can_show(round) and b.can_show(other_round)
-        prove a.seating.everyone().has(reader) and b.seating.everyone().has(reader)
-        prove a.pace == one.pace and b.pace == one.pace
-        prove wording.screen(round, reader, a.pace) returns _
-        prove wording.screen(other_round, reader, b.pace) returns _
-        prove wording.role(round, reader) returns _
-        prove wording.role(other_round, reader) returns _
-      }
-    }
-  }
-}
-
-proof fn writing_hides(one: Game, other: Game, reader: Player) {
-  require one.is_settled(), other.is_settled(), one.looks_like(other), one.phase is :writing(_)
-  claim if one.advanced() returns a and other.advanced() returns b {
-    hides(one, other, a, b, reader, a.on_show_to(reader) == b.on_show_to(reader))
-  }
-
-  if one.phase is :writing(draft) and other.phase is :writing(other_draft) {
-    if draft.star is none {
-      wait_hides(one, other, draft, other_draft, reader)
-    } else {
-      light_hides(one, other, reader)
-    }
-  }
-}
-
-proof fn fall_hides(one: Game, other: Game, reader: Player) {
-  require one.is_settled(), other.is_settled(), one.looks_like(other), one.phase is :falling(_)
-  claim if one.advanced() returns a and other.advanced() returns b {
-    hides(one, other, a, b, reader, a.on_show_to(reader) == b.on_show_to(reader))
-  }
-
-  if one.advanced() returns a and other.advanced() returns b {
-    prove a.looks_like(b)
-    if a.phase is :falling(round) and b.phase is :falling(other_round) {
-      alike_rounds_end_alike(round, other_round)
-      if a.on_show_to(reader) == b.on_show_to(reader) {
-        screen_hides(round, other_round, reader, one.pace)
-      }
-    }
-  }
-}
-
-proof fn advance_hides(one: Game, other: Game, reader: Player) {
-  require one.is_settled(), other.is_settled(), one.looks_like(other)
-  claim if one.advanced() returns a and other.advanced() returns b {
-    hides(one, other, a, b, reader, a.on_show_to(reader) == b.on_show_to(reader))
-  }
-
-  match one.phase {
-    :gathering | :waiting => {}
-    :resting(_) => deal_hides(one, other, reader)
-    :writing(_) => writing_hides(one, other, reader)
-    :falling(_) => fall_hides(one, other, reader)
-  }
-}
-
-proof fn beat_hides(one: Game, other: Game, reader: Player) {
-  require one.is_settled(), other.is_settled(), one.looks_like(other)
-  claim if one.after(:beat) returns a and other.after(:beat) returns b {
-    hides(
-      one,
-      other,
-      a,
-      b,
-      reader,
-      a.on_show_to(reader) == b.on_show_to(reader) and not has_played_out(one, a, reader),
-    )
-  }
-
-  advance_hides(one, other, reader)
-  settle_hides(one.advanced(), other.advanced(), reader)
 }

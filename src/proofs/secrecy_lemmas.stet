@@ -1,0 +1,439 @@
+// The lemmas for secrecy.stet, one for each of Game's steps. Nothing here runs.
+part of game
+
+// What's put into words.
+
+proof fn situation_hides(one: Game, other: Game, reader: Player) {
+  require one.looks_like(other), one.on_show_to(reader) == other.on_show_to(reader)
+  claim one.situation(reader) == other.situation(reader)
+}
+
+proof fn who_hides(one: Game, other: Game) {
+  require one.looks_like(other)
+  claim one.who_is_here() == other.who_is_here()
+}
+
+proof fn role_hides(one: Round, other: Round, reader: Player) {
+  require one.looks_like(other)
+  require one.may_guess_as_hole(reader) == other.may_guess_as_hole(reader)
+  claim wording.role(one, reader) == wording.role(other, reader)
+}
+
+proof fn screen_hides(one: Round, other: Round, reader: Player, pace: Duration) {
+  require one.looks_like(other)
+  require reader != one.hole
+    or (one.swallowed() == other.swallowed()
+      and one.may_guess_as_hole(reader) == other.may_guess_as_hole(reader))
+  claim wording.screen(one, reader, pace) == wording.screen(other, reader, pace)
+
+  alike_rounds_end_alike(one, other)
+}
+
+proof fn ending_hides(one: Round, other: Round, reader: Player) {
+  require one.looks_like(other), not one.has_role(reader)
+  claim wording.ending(one, reader) == wording.ending(other, reader)
+
+  alike_rounds_end_alike(one, other)
+}
+
+// The end of a phase.
+
+proof fn score_hides(one: Game, other: Game, round: Round, other_round: Round, reader: Player) {
+  require one.looks_like(other), round.looks_like(other_round)
+  require round.is_over(), other_round.is_over()
+  claim if one.scored(round) returns a and other.scored(other_round) returns b {
+    hides(one, other, a, b, reader, true)
+  }
+
+  alike_rounds_end_alike(round, other_round)
+}
+
+proof fn new_host_hides(one: Game, other: Game, reader: Player) {
+  require one.looks_like(other)
+  claim if one.hosted() returns a and other.hosted() returns b {
+    hides(one, other, a, b, reader, true)
+  }
+}
+
+proof fn finish_hides(one: Game, other: Game, round: Round, other_round: Round, reader: Player) {
+  require one.scores is not none
+  require one.looks_like(other),
+    round.looks_like(other_round),
+    round.is_over(),
+    other_round.is_over()
+  claim if one.finished(round) returns a and other.finished(other_round) returns b {
+    hides(one, other, a, b, reader, not round.has_role(reader))
+  }
+
+  alike_rounds_end_alike(round, other_round)
+  if not round.has_role(reader) { ending_hides(round, other_round, reader) }
+
+  told = one.told_ending(round)
+  other_told = other.told_ending(other_round)
+  prove hides(one, other, told, other_told, reader, not round.has_role(reader))
+  new_host_hides(told, other_told, reader)
+  score_hides(told.hosted(), other_told.hosted(), round, other_round, reader)
+}
+
+proof fn settle_hides(one: Game, other: Game, reader: Player) {
+  require one.looks_like(other), one.is_sound(), other.is_sound()
+  claim if one.settled() returns a and other.settled() returns b {
+    hides(one, other, a, b, reader, not has_played_out(one, a, reader))
+  }
+
+  if one.phase is :falling(round) and other.phase is :falling(other_round) {
+    alike_rounds_end_alike(round, other_round)
+    if round.is_over() { finish_hides(one, other, round, other_round, reader) }
+  }
+}
+
+// Coming and going.
+
+proof fn join_hides(one: Game, other: Game, name: Text, reader: Player) {
+  require one.is_settled(), other.is_settled(), one.looks_like(other)
+  claim if one.after(:joins(name)) returns a and other.after(:joins(name)) returns b {
+    hides(one, other, a, b, reader, one.on_show_to(reader) == other.on_show_to(reader))
+  }
+
+  if one.after(:joins(name)) returns a and other.after(:joins(name)) returns b {
+    prove a.looks_like(b)
+    who_hides(a, b)
+    prove a.on_show_to(reader) == one.on_show_to(reader)
+      and b.on_show_to(reader) == other.on_show_to(reader)
+    if a.on_show_to(reader) == b.on_show_to(reader) { situation_hides(a, b, reader) }
+  }
+}
+
+proof fn unseat_hides(one: Game, other: Game, player: Player, reader: Player) {
+  require one.looks_like(other)
+  claim if one.unseated(player) returns a and other.unseated(player) returns b {
+    hides(one, other, a, b, reader, true)
+  }
+}
+
+proof fn leave_hides(one: Game, other: Game, player: Player, reader: Player) {
+  require one.is_settled(), other.is_settled(), one.looks_like(other)
+  claim if one.after(:leaves(player)) returns a and other.after(:leaves(player)) returns b {
+    hides(one, other, a, b, reader, not has_played_out(one, a, reader))
+  }
+
+  unseat_hides(one, other, player, reader)
+  settle_hides(one.unseated(player), other.unseated(player), reader)
+}
+
+// Commands.
+
+proof fn wake_hides(one: Game, other: Game, player: Player, reader: Player) {
+  require one.looks_like(other)
+  claim if one.woken(player) returns a and other.woken(player) returns b {
+    hides(one, other, a, b, reader, true)
+      and identical(a.phase, one.phase)
+      and identical(b.phase, other.phase)
+  }
+}
+
+proof fn look_hides(one: Game, other: Game, player: Player, reader: Player) {
+  require one.looks_like(other)
+  claim if one.carried_out(player, :look) returns a and other.carried_out(player, :look) returns b {
+    hides(
+      one,
+      other,
+      a,
+      b,
+      reader,
+      one.look_by(reader, :types(player, :look)) == other.look_by(reader, :types(player, :look)),
+    )
+  } by {
+    cases reader == player, one.look_by(player, :types(player, :look)) is none
+  }
+
+  if one.phase is :falling(round) and other.phase is :falling(other_round) {
+    alike_rounds_end_alike(round, other_round)
+    prove round.watcher_stake() == other_round.watcher_stake()
+  }
+}
+
+proof fn hole_guess_hides(
+  one: Game,
+  other: Game,
+  player: Player,
+  text: Text,
+  other_text: Text,
+  reader: Player,
+) {
+  require one.looks_like(other)
+  require commands_look_alike(one, other, player, :guess(text), :guess(other_text), reader)
+  require one.phase is :falling(round) and player == round.hole
+  claim if one.carried_out(player, :guess(text)) returns a
+      and other.carried_out(player, :guess(other_text)) returns b {
+    hides(one, other, a, b, reader, one.on_show_to(reader) == other.on_show_to(reader))
+  } by {
+    cases reader == player, one.verdict(player, text) is none
+  }
+
+  if one.phase is :falling(round) and other.phase is :falling(other_round) {
+    alike_rounds_end_alike(round, other_round)
+  }
+}
+
+proof fn miss_hides(game: Game, hole: Player, guess: Text, reader: Player) {
+  require game.phase is :falling(round) and hole == round.hole and not round.is_over()
+  require game.verdict(hole, guess) == false
+  claim if game.carried_out(hole, :guess(guess)) returns a
+      and game.carried_out(hole, :lean) returns b {
+    hides(game, game, a, b, reader, reader != hole)
+      and a.phase is :falling(round)
+      and not round.is_over()
+  }
+}
+
+proof fn watcher_guess_hides(
+  one: Game,
+  other: Game,
+  player: Player,
+  text: Text,
+  other_text: Text,
+  reader: Player,
+) {
+  require one.looks_like(other)
+  require commands_look_alike(one, other, player, :guess(text), :guess(other_text), reader)
+  require one.phase is :falling(round) and player != round.hole
+  claim if one.carried_out(player, :guess(text)) returns a
+      and other.carried_out(player, :guess(other_text)) returns b {
+    hides(one, other, a, b, reader, true)
+  } by {
+    cases reader == player, one.verdict(player, text) is none
+  }
+
+  if one.phase is :falling(round) and other.phase is :falling(other_round) {
+    alike_rounds_end_alike(round, other_round)
+    if reader == player and one.verdict(player, text) is not none {
+      guess = words.parse_guess(text) else ""
+      prove round.is_word(guess) == other_round.is_word(guess)
+      prove round.watchers.get(player) == other_round.watchers.get(player)
+      prove round.watchers.get(player) is some(:looked(_))
+    }
+  }
+}
+
+proof fn last_hides(one: Game, other: Game, player: Player, reader: Player) {
+  require one.looks_like(other)
+  claim if one.carried_out(player, :last) returns a and other.carried_out(player, :last) returns b {
+    hides(
+      one,
+      other,
+      a,
+      b,
+      reader,
+      identical(
+        one.recalled_by(reader, :types(player, :last)),
+        other.recalled_by(reader, :types(player, :last)),
+      ),
+    )
+  }
+
+  if one.last_round is some(last)
+      and other.last_round is some(other_last)
+      and not last.round.has_role(player) {
+    ending_hides(last.round, other_last.round, player)
+  }
+}
+
+proof fn carry_out_hides(
+  one: Game,
+  other: Game,
+  player: Player,
+  command: Command,
+  other_command: Command,
+  reader: Player,
+) {
+  require one.looks_like(other),
+    commands_look_alike(one, other, player, command, other_command, reader)
+  claim if one.carried_out(player, command) returns a
+      and other.carried_out(player, other_command) returns b {
+    hides(
+      one,
+      other,
+      a,
+      b,
+      reader,
+      one.on_show_to(reader) == other.on_show_to(reader)
+        and one.look_by(reader, :types(player, command))
+          == other.look_by(reader, :types(player, command))
+        and identical(
+          one.recalled_by(reader, :types(player, command)),
+          other.recalled_by(reader, :types(player, command)),
+        ),
+    )
+  } by {
+    cases command
+  }
+
+  if one.phase is :falling(round) and other.phase is :falling(other_round) {
+    alike_rounds_end_alike(round, other_round)
+  }
+
+  if command is :look { look_hides(one, other, player, reader) }
+  if command is :last { last_hides(one, other, player, reader) }
+  if command is :guess(text)
+      and other_command is :guess(other_text)
+      and one.phase is :falling(round) {
+    if player == round.hole {
+      hole_guess_hides(one, other, player, text, other_text, reader)
+    } else {
+      watcher_guess_hides(one, other, player, text, other_text, reader)
+    }
+  }
+}
+
+proof fn obey_hides(
+  one: Game,
+  other: Game,
+  player: Player,
+  command: Command,
+  other_command: Command,
+  reader: Player,
+) {
+  require one.is_settled(),
+    other.is_settled(),
+    one.looks_like(other),
+    commands_look_alike(one, other, player, command, other_command, reader)
+  claim if one.after(:types(player, command)) returns a
+      and other.after(:types(player, other_command)) returns b {
+    hides(
+      one,
+      other,
+      a,
+      b,
+      reader,
+      one.on_show_to(reader) == other.on_show_to(reader)
+        and one.look_by(reader, :types(player, command))
+          == other.look_by(reader, :types(player, command))
+        and identical(
+          one.recalled_by(reader, :types(player, command)),
+          other.recalled_by(reader, :types(player, command)),
+        )
+        and not has_played_out(one, a, reader),
+    )
+  }
+
+  wake_hides(one, other, player, reader)
+  carry_out_hides(one.woken(player), other.woken(player), player, command, other_command, reader)
+  settle_hides(
+    one.woken(player).carried_out(player, command),
+    other.woken(player).carried_out(player, other_command),
+    reader,
+  )
+}
+
+// Beats.
+
+proof fn deal_hides(one: Game, other: Game, reader: Player) {
+  require one.is_settled(), other.is_settled(), one.looks_like(other), one.phase is :resting(_)
+  claim if one.advanced() returns a and other.advanced() returns b {
+    hides(one, other, a, b, reader, a.on_show_to(reader) == b.on_show_to(reader))
+  }
+
+  if one.advanced() returns a and other.advanced() returns b {
+    prove a.looks_like(b)
+    if a.on_show_to(reader) == b.on_show_to(reader) { situation_hides(a, b, reader) }
+  }
+}
+
+proof fn wait_hides(one: Game, other: Game, draft: Draft, other_draft: Draft, reader: Player) {
+  require one.is_settled(), other.is_settled(), one.looks_like(other)
+  require one.phase == :writing(draft), other.phase == :writing(other_draft), draft.star is none
+  claim if one.waited_on(draft) returns a and other.waited_on(other_draft) returns b {
+    hides(one, other, a, b, reader, true)
+  }
+}
+
+proof fn light_hides(one: Game, other: Game, reader: Player) {
+  require one.is_settled(), other.is_settled(), one.looks_like(other)
+  require one.phase is :writing(draft) and draft.star is not none
+  claim if one.lit() returns a and other.lit() returns b {
+    hides(one, other, a, b, reader, a.on_show_to(reader) == b.on_show_to(reader))
+  }
+
+  if one.lit() returns a and other.lit() returns b {
+    prove a.looks_like(b)
+    if a.phase is :falling(round)
+        and b.phase is :falling(other_round)
+        and a.on_show_to(reader) == b.on_show_to(reader) {
+      role_hides(round, other_round, reader)
+      screen_hides(round, other_round, reader, one.pace)
+      if a.seating.has(reader) {
+        prove a.can_show(round) and b.can_show(other_round)
+        prove a.seating.everyone().has(reader) and b.seating.everyone().has(reader)
+        prove a.pace == one.pace and b.pace == one.pace
+        prove wording.screen(round, reader, a.pace) returns _
+        prove wording.screen(other_round, reader, b.pace) returns _
+        prove wording.role(round, reader) returns _
+        prove wording.role(other_round, reader) returns _
+      }
+    }
+  }
+}
+
+proof fn writing_hides(one: Game, other: Game, reader: Player) {
+  require one.is_settled(), other.is_settled(), one.looks_like(other), one.phase is :writing(_)
+  claim if one.advanced() returns a and other.advanced() returns b {
+    hides(one, other, a, b, reader, a.on_show_to(reader) == b.on_show_to(reader))
+  }
+
+  if one.phase is :writing(draft) and other.phase is :writing(other_draft) {
+    if draft.star is none {
+      wait_hides(one, other, draft, other_draft, reader)
+    } else {
+      light_hides(one, other, reader)
+    }
+  }
+}
+
+proof fn fall_hides(one: Game, other: Game, reader: Player) {
+  require one.is_settled(), other.is_settled(), one.looks_like(other), one.phase is :falling(_)
+  claim if one.advanced() returns a and other.advanced() returns b {
+    hides(one, other, a, b, reader, a.on_show_to(reader) == b.on_show_to(reader))
+  }
+
+  if one.advanced() returns a and other.advanced() returns b {
+    prove a.looks_like(b)
+    if a.phase is :falling(round) and b.phase is :falling(other_round) {
+      alike_rounds_end_alike(round, other_round)
+      if a.on_show_to(reader) == b.on_show_to(reader) {
+        screen_hides(round, other_round, reader, one.pace)
+      }
+    }
+  }
+}
+
+proof fn advance_hides(one: Game, other: Game, reader: Player) {
+  require one.is_settled(), other.is_settled(), one.looks_like(other)
+  claim if one.advanced() returns a and other.advanced() returns b {
+    hides(one, other, a, b, reader, a.on_show_to(reader) == b.on_show_to(reader))
+  }
+
+  match one.phase {
+    :gathering | :waiting => {}
+    :resting(_) => deal_hides(one, other, reader)
+    :writing(_) => writing_hides(one, other, reader)
+    :falling(_) => fall_hides(one, other, reader)
+  }
+}
+
+proof fn beat_hides(one: Game, other: Game, reader: Player) {
+  require one.is_settled(), other.is_settled(), one.looks_like(other)
+  claim if one.after(:beat) returns a and other.after(:beat) returns b {
+    hides(
+      one,
+      other,
+      a,
+      b,
+      reader,
+      a.on_show_to(reader) == b.on_show_to(reader) and not has_played_out(one, a, reader),
+    )
+  }
+
+  advance_hides(one, other, reader)
+  settle_hides(one.advanced(), other.advanced(), reader)
+}
