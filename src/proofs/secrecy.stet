@@ -16,10 +16,8 @@ pub proof fn nobody_is_sent_unearned_text(
   require events_look_alike(one, other, event, other_event, reader)
 
   claim if one.after(event) returns a and other.after(other_event) returns b {
-    earns_same = one.on_show_to(reader) == other.on_show_to(reader)
-      and a.on_show_to(reader) == b.on_show_to(reader)
-      and one.look_by(reader, event) == other.look_by(reader, event)
-      and identical(one.recalled_by(reader, event), other.recalled_by(reader, event))
+    earns_same =
+      earns_same_by(one, other, event, reader) and a.on_show_to(reader) == b.on_show_to(reader)
     hides(one, other, a, b, reader, earns_same and not has_played_out(one, a, reader))
   }
 
@@ -74,6 +72,13 @@ spec fn Draft.looks_like(self, other: Draft) -> Bool {
 
 spec fn Finished.looks_like(self, other: Finished) -> Bool {
   @number == other.number and @rounds == other.rounds and @round.looks_like(other.round)
+}
+
+// Whether the reader has the same on show at both tables, and earns the same by this event.
+spec fn earns_same_by(one: Game, other: Game, event: Event, reader: Player) -> Bool {
+  one.on_show_to(reader) == other.on_show_to(reader)
+    and one.look_by(reader, event) == other.look_by(reader, event)
+    and identical(one.recalled_by(reader, event), other.recalled_by(reader, event))
 }
 
 // The writer earns the word. The black hole earns the fallen letters, and knows if it has guessed.

@@ -251,20 +251,7 @@ proof fn carry_out_hides(
     commands_look_alike(one, other, player, command, other_command, reader)
   claim if one.carried_out(player, command) returns a
       and other.carried_out(player, other_command) returns b {
-    hides(
-      one,
-      other,
-      a,
-      b,
-      reader,
-      one.on_show_to(reader) == other.on_show_to(reader)
-        and one.look_by(reader, :types(player, command))
-          == other.look_by(reader, :types(player, command))
-        and identical(
-          one.recalled_by(reader, :types(player, command)),
-          other.recalled_by(reader, :types(player, command)),
-        ),
-    )
+    hides(one, other, a, b, reader, earns_same_by(one, other, :types(player, command), reader))
   } by {
     cases command
   }
@@ -300,21 +287,8 @@ proof fn obey_hides(
     commands_look_alike(one, other, player, command, other_command, reader)
   claim if one.after(:types(player, command)) returns a
       and other.after(:types(player, other_command)) returns b {
-    hides(
-      one,
-      other,
-      a,
-      b,
-      reader,
-      one.on_show_to(reader) == other.on_show_to(reader)
-        and one.look_by(reader, :types(player, command))
-          == other.look_by(reader, :types(player, command))
-        and identical(
-          one.recalled_by(reader, :types(player, command)),
-          other.recalled_by(reader, :types(player, command)),
-        )
-        and not has_played_out(one, a, reader),
-    )
+    earns_same = earns_same_by(one, other, :types(player, command), reader)
+    hides(one, other, a, b, reader, earns_same and not has_played_out(one, a, reader))
   }
 
   wake_hides(one, other, player, reader)
