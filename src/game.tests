@@ -3,6 +3,8 @@ const hal: Player = Player { id: 1, name: "hal" }    // is the first black hole
 const ann: Player = Player { id: 2, name: "ann" }
 const bob: Player = Player { id: 3, name: "bob" }
 
+const longest_countdown = 6  // in beats, for one that begins between two of them
+
 fn Game.beats(edit self, count: Int) {
   for _ in 0..count { @beat() }
 }
@@ -21,20 +23,39 @@ fn Game.say(edit self, player: Player, line: Str) -> Text {
   @heard(player)
 }
 
-// Four players, of whom wren has just been dealt `word`.
-fn dealt_game(word: Str = "apple") -> Game {
-  var game = Game(3s, seed: 1)
-  for player in [wren, hal, ann, bob] { expect game.join(player.name) == player }
-  game.beats(longest_rest)
+// The common table, or a private one that wren has just opened.
+fn new_game(is_private: Bool, seed: Int = 1) -> Game {
+  if not is_private { return Game(3s, seed) }
+  var game = Game(3s, seed, Party("KXQ7PM", "wren"))
+  _ = game.join("wren")
+  game
+}
+
+// The first `count` of the cast have sat down, and read their mail.
+fn seated_game(count: Size, is_private: Bool = false) -> Game {
+  var game = new_game(is_private)
+  for player in [wren, hal, ann, bob][..count] {
+    if not game.seating.has(player) { expect game.join(player.name) == player }
+  }
+
+  game.mail.clear()
+  game
+}
+
+// All four are seated, and wren has just been dealt `word`.
+fn dealt_game(word: Str = "apple", is_private: Bool = false) -> Game {
+  var game = seated_game(4, is_private)
+  if is_private { game.obey(wren, :start) }
+  game.beats(longest_countdown)
   game.phase = :writing(Draft { writer: wren, word })
   game.mail.clear()
   game
 }
 
-// The clue has ten letters, so each one is worth nine points.
-fn lit_game(word: Str = "apple", clue: Str = "cider fruit") -> Game {
-  var game = dealt_game(word)
-  _ = game.say(wren, "clue {clue}")
+// wren's star has just been lit. The clue has ten letters, so each one is worth nine points.
+fn lit_game(word: Str = "apple", is_private: Bool = false) -> Game {
+  var game = dealt_game(word, is_private)
+  _ = game.say(wren, "clue cider fruit")
   game.beat()
   game
 }
@@ -236,73 +257,57 @@ test "the round goes on without its writer or its black hole, and nobody inherit
   expect game.say(ann, "guess apple") == "Right! Your 55 points are safe."
 }
 
-// ann, bob, cat and dan sat down in that order. ann's star is lit, and bob is the black hole.
-fn anns_round() -> Game {
-  var game = Game(3s, seed: 1)
-  for name in ["ann", "bob", "cat", "dan"] { _ = game.join(name) }
-  game.beats(longest_rest)
-  game.phase = :writing(Draft { writer: game.seated("ann"), word: "apple" })
-  _ = game.say(game.seated("ann"), "clue cider fruit")
-  game.beat()
-  game.mail.clear()
-  game
-}
-
-fn Game.seated(self, name: Str) -> Player {
-  @seating.everyone().first_where(player => player.name == name) else panic("they aren't seated")
-}
-
 test "the table hears that the black hole has left only after the reveal" {
-  var game = anns_round(), silent = anns_round()
-  cat = game.seated("cat")
+  var game = lit_game(), silent = lit_game()
   game.beat()
-  game.leave(game.seated("bob"))
+  game.leave(hal)
   game.beats(2)
   var asked = copy game
-  expect asked.say(cat, "who").starts_with("At the table: bob, cat, dan, ann.\n")
+  expect asked.say(ann, "who").starts_with("At the table: hal, ann, bob, wren.\n")
   game.beats(12)
   silent.beats(15)
-  scores = "Scores: ann 0, bob 0, cat 0, dan 0."
+  scores = "Scores: ann 0, bob 0, hal 0, wren 0."
   for player in game.seating.everyone() {
     (until_scores, _) = silent.heard(player).cut_text(scores)
     expect game.heard(player)
-      == "{until_scores}bob has left.\n{scores}\nThe next round begins in 15s."
+      == "{until_scores}hal has left.\n{scores}\nThe next round begins in 15s."
   }
 
-  game.beats(rest_beats)
-  expect game.heard(cat).contains("You are the WRITER.")
+  game.beats(5)
+  expect game.heard(ann).contains("You are the WRITER.")
 }
 
 test "a black hole that drops, comes back and drops again is announced once, at the end" {
-  var game = anns_round()
-  game.leave(game.seated("bob"))
-  again = game.join("bob")
+  var game = lit_game()
+  game.mail.clear()
+  game.leave(hal)
+  again = game.join("hal")
   game.leave(again)
   expect game.mail.all(mail => mail.to == again)
   game.beats(15)
-  for player in game.seating.everyone() { expect game.heard(player).count("bob has left.") == 1 }
+  for player in game.seating.everyone() { expect game.heard(player).count("hal has left.") == 1 }
 }
 
 test "everyone else's coming and going is announced while the black hole's is kept quiet" {
-  var game = anns_round()
-  game.leave(game.seated("bob"))
+  var game = lit_game()
+  game.mail.clear()
+  game.leave(hal)
   eve = game.join("eve")
-  for name in ["ann", "cat", "dan"] { expect game.heard(game.seated(name)) == "eve sits down." }
-  expect game.heard(eve).contains("\nAt the table: bob, cat, dan, ann, eve.\n")
-  game.leave(game.seated("dan"))
-  for name in ["ann", "cat", "eve"] { expect game.heard(game.seated(name)) == "dan has left." }
+  for player in [wren, ann, bob] { expect game.heard(player) == "eve sits down." }
+  expect game.heard(eve).contains("\nAt the table: hal, ann, bob, wren, eve.\n")
+  game.leave(bob)
+  for player in [wren, ann, eve] { expect game.heard(player) == "bob has left." }
 }
 
 test "a black hole that has left isn't counted once the round is over" {
-  var game = anns_round()
-  for name in ["bob", "dan"] { game.leave(game.seated(name)) }
+  var game = lit_game()
+  for player in [hal, bob] { game.leave(player) }
   game.beats(5)
-  cat = game.seated("cat")
-  _ = game.say(cat, "look")
-  expect game.say(cat, "guess apple").ends_with("""
-        +0  dan left
-    bob has left.
-    Scores: ann 55, cat 55, bob 0, dan 0.
+  _ = game.say(ann, "look")
+  expect game.say(ann, "guess apple").ends_with("""
+        +0  bob left
+    hal has left.
+    Scores: ann 55, wren 55, bob 0, hal 0.
     Waiting for 1 more player.
     """)
 }
@@ -395,32 +400,14 @@ test "a writer whose round is called off by someone else's drop still gets their
   for player in [ann, bob] { game.leave(player) }
   expect game.heard(wren).contains("The round is called off.")
   _ = game.join("ann")
-  game.beats(longest_rest)
+  game.beats(longest_countdown)
   expect game.heard(wren).contains("You are the WRITER.")
 }
 
 // Private tables.
 
-// A private table that the first of these opened.
-fn party_of(names: [Str]) -> Game {
-  var game = Game(3s, seed: 1, party: Party("KXQ7PM", names[0]))
-  for name in names { _ = game.join(name) }
-  game.mail.clear()
-  game
-}
-
-// The same four as in `dealt_game`, with wren as their host.
-fn dealt_party() -> Game {
-  var game = party_of(["wren", "hal", "ann", "bob"])
-  game.obey(wren, :start)
-  game.beats(longest_rest)
-  game.phase = :writing(Draft { writer: wren, word: "apple" })
-  game.mail.clear()
-  game
-}
-
 test "a private table gives its code and host, and waits for the host's START" {
-  var game = party_of(["wren", "hal"])
+  var game = seated_game(2, is_private: true)
   _ = game.join("ann")
   expect game.heard(ann).ends_with("""
     At the table: wren, hal, ann.
@@ -433,12 +420,12 @@ test "a private table gives its code and host, and waits for the host's START" {
   expect game.say(hal, "who").contains("This table's code is KXQ7PM, and wren is the host.")
   expect game.say(wren, "start") == "The next round begins in 15s."
   expect game.say(each(wren, hal), "start") == "The game is already going."
-  game.beats(longest_rest)
+  game.beats(longest_countdown)
   expect game.heard(bob).contains("=== Round 1 of 8 ===")
 }
 
 test "a START with fewer than three present isn't remembered" {
-  var game = party_of(["wren", "hal"])
+  var game = seated_game(2, is_private: true)
   expect game.say(each(wren, hal), "start") == "It takes three to play."
   _ = game.join("ann")
   expect game.say(ann, "start") == "ann is ready."
@@ -446,7 +433,7 @@ test "a START with fewer than three present isn't remembered" {
 }
 
 test "a guest is ready once, and stays so while the table is short of players" {
-  var game = party_of(["wren", "hal", "ann"])
+  var game = seated_game(3, is_private: true)
   expect game.say(hal, "start") == "hal is ready."
   expect game.say(hal, "start") == "Waiting for wren to type START."
   game.leave(ann)
@@ -455,14 +442,14 @@ test "a guest is ready once, and stays so while the table is short of players" {
 }
 
 test "a guest who drops and comes back doesn't count as two" {
-  var game = party_of(["wren", "hal", "ann", "bob"])
+  var game = seated_game(4, is_private: true)
   _ = game.say(hal, "start")
   game.leave(hal)
   expect game.say(game.join("hal"), "start") == "hal is ready."
 }
 
 test "a started table that runs short of players resumes by itself" {
-  var game = dealt_party()
+  var game = dealt_game(is_private: true)
   for player in [ann, bob] { game.leave(player) }
   expect game.say(wren, "start") == "The game is already going."
   _ = game.join("cy")
@@ -470,9 +457,9 @@ test "a started table that runs short of players resumes by itself" {
 }
 
 test "a private table waits again after a game, and nobody is still ready" {
-  var game = party_of(["wren", "hal", "ann", "bob"])
+  var game = seated_game(4, is_private: true)
   for guest in [hal, ann] { game.obey(guest, :start) }
-  game.beats(longest_rest)
+  game.beats(longest_countdown)
   for _ in 0..7 { game.play_round(ann) }
   game.obey(bob, :clue("0123456789"))
   game.beats(200)
@@ -487,7 +474,7 @@ test "the common table has no use for START or PAUSE" {
 }
 
 test "whoever has been seated longest takes over from the host, wherever they are in the line" {
-  var game = dealt_party()
+  var game = dealt_game(is_private: true)
   for _ in 0..2 { game.play_round(ann) }
   game.mail.clear()
   game.leave(wren)
@@ -499,7 +486,7 @@ test "whoever has been seated longest takes over from the host, wherever they ar
 }
 
 test "a waiting table says once what it's waiting for after its host leaves" {
-  var game = party_of(["wren", "hal", "ann", "bob"])
+  var game = seated_game(4, is_private: true)
   game.leave(wren)
   expect game.heard(bob) == "wren has left.\nhal is now the host.\nWaiting for hal to type START."
   game.leave(hal)
@@ -507,16 +494,14 @@ test "a waiting table says once what it's waiting for after its host leaves" {
 }
 
 test "a guest who was ready and has become the host needs one more START, from anyone" {
-  var game = party_of(["wren", "hal", "ann", "bob"])
+  var game = seated_game(4, is_private: true)
   _ = game.say(hal, "start")
   game.leave(wren)
   expect game.say(each(hal, ann), "start") == "The next round begins in 15s."
 }
 
 test "a host who leaves while a star is lit is replaced as the round ends, unless they're back" {
-  var game = dealt_party()
-  _ = game.say(wren, "clue cider fruit")
-  game.beat()
+  var game = lit_game(is_private: true)
   game.mail.clear()
   game.leave(wren)
   expect game.heard(ann) == "wren has left."
@@ -529,7 +514,7 @@ test "a host who leaves while a star is lit is replaced as the round ends, unles
 }
 
 test "in a game's last round, the new host is named before the result" {
-  var game = dealt_party()
+  var game = dealt_game(is_private: true)
   for _ in 0..7 { game.play_round(ann) }
   game.obey(bob, :clue("0123456789"))
   game.beat()
@@ -543,9 +528,9 @@ test "in a game's last round, the new host is named before the result" {
 const wrens_break = "wren calls a break.\nWaiting for wren to type START."
 
 test "the host's PAUSE stops a countdown, and a guest's doesn't" {
-  var game = party_of(["wren", "hal", "ann"])
+  var game = seated_game(3, is_private: true)
   _ = game.say(wren, "start")
-  game.beats(each(0, longest_rest - 1))
+  game.beats(each(0, longest_countdown - 1))
   expect game.say(hal, "pause") == "Only the host can do that."
   expect game.say(wren, "pause") == wrens_break
   game.beats(200)
@@ -557,7 +542,7 @@ test "the host's PAUSE stops a countdown, and a guest's doesn't" {
 }
 
 test "the host can call a break at a started table that's short of players" {
-  var game = dealt_party()
+  var game = dealt_game(is_private: true)
   for player in [ann, bob] { game.leave(player) }
   expect game.say(wren, "pause") == "wren calls a break.\nWaiting for 1 more player."
   expect game.say(wren, "pause") == "The table is already waiting."
@@ -566,7 +551,7 @@ test "the host can call a break at a started table that's short of players" {
 }
 
 test "a break comes when the writer's time runs out, and START doesn't take it back" {
-  var game = dealt_party()
+  var game = dealt_game(is_private: true)
   for _ in 0..2 {
     expect game.say(wren, "pause") == "There'll be a break after this round."
   }
@@ -578,7 +563,7 @@ test "a break comes when the writer's time runs out, and START doesn't take it b
 }
 
 test "a break comes when the round is called off, even by its caller's leaving" {
-  var game = dealt_party()
+  var game = dealt_game(is_private: true)
   _ = game.say(wren, "pause")
   game.leave(wren)
   expect game.heard(ann) == """
@@ -591,7 +576,7 @@ test "a break comes when the round is called off, even by its caller's leaving" 
 }
 
 test "a player who wakes to make three can start the table with the same line" {
-  var game = dealt_party()
+  var game = dealt_game(is_private: true)
   game.leave(bob)
   _ = game.say(wren, "pause")
   game.beats(writing_beats)
@@ -600,7 +585,7 @@ test "a player who wakes to make three can start the table with the same line" {
 }
 
 test "a break that would follow a game's last round is just the usual wait" {
-  var game = dealt_party()
+  var game = dealt_game(is_private: true)
   for _ in 0..7 { game.play_round(ann) }
   _ = game.say(wren, "pause")
   game.obey(bob, :clue("0123456789"))
@@ -608,7 +593,7 @@ test "a break that would follow a game's last round is just the usual wait" {
   heard = game.heard(hal)
   expect not heard.contains("break") and heard.ends_with("\nWaiting for wren to type START.")
   _ = game.say(wren, "start")
-  game.beats(longest_rest)
+  game.beats(longest_countdown)
   game.play_round(ann)
   expect game.heard(hal).contains("=== Round 2 of 8 ===")
 }
@@ -723,20 +708,23 @@ type Act = beat | joins(Name) | leaves(Player) | types(Player, Line)
 fn Game.acts_for(self, step: Step) -> List<Act> {
   match step {
     :beats(count) => List.filled(count, Act.beat)
-    :types(name, line) => @typing(@named(name), [line])
+    :types(name, line) => @typing(@named(name.name), [line])
     :writer_types(line) => @typing(@writer(), [line])
     :hole_types(line) => if @phase is :falling(round) { @typing(round.hole, [line]) } else { [] }
     :answers(name, is_right) =>
-      @typing(@named(name), [:look, if is_right { :right_guess } else { :wrong_guess }])
+      @typing(@named(name.name), [:look, if is_right { :right_guess } else { :wrong_guess }])
     :comes_or_goes(name) => [
-      if @named(name) is some(player) { :leaves(player) } else { :joins(name) },
+      if @named(name.name) is some(player) { :leaves(player) } else { :joins(name) },
     ]
     :until_dealt => @acts_until_dealt()
-    :host_types(line) =>
-      @typing(@seating.everyone().first_where(player => player.name == @party?.host), [line])
+    :host_types(line) => if @party is some(party) {
+      @typing(@named(party.host), [line])
+    } else {
+      []
+    }
     :two_start if @phase is :waiting => {
       starts = @seating.present().last_items(2).map(player => Act.types(player, :start))
-      starts + List.filled(longest_rest, Act.beat)
+      starts + List.filled(longest_countdown, Act.beat)
     }
     :two_start => []
   }
@@ -753,10 +741,10 @@ fn Game.typing(self, player: Player?, lines: [Line]) -> List<Act> {
 fn Game.acts_until_dealt(self) -> List<Act> {
   if @phase is :gathering {
     calls = Name.all.map(name => {
-      if @named(name) is some(player) { Act.types(player, :who) } else { Act.joins(name) }
+      if @named(name.name) is some(player) { Act.types(player, :who) } else { Act.joins(name) }
     })
 
-    return calls + List.filled(longest_rest, Act.beat)
+    return calls + List.filled(longest_countdown, Act.beat)
   }
 
   var ahead = copy self, acts = List<Act>()
@@ -770,8 +758,8 @@ fn Game.acts_until_dealt(self) -> List<Act> {
   acts
 }
 
-fn Game.named(self, name: Name) -> Player? {
-  @seating.everyone().first_where(player => player.name == name.name)
+fn Game.named(self, name: Str) -> Player? {
+  @seating.everyone().first_where(player => player.name == name)
 }
 
 fn Game.writer(self) -> Player? {
@@ -780,14 +768,6 @@ fn Game.writer(self) -> Player? {
     :falling(round) => round.writer
     :gathering | :waiting | :resting(_) => none
   }
-}
-
-// The common table, or a private one that wren has just opened.
-fn new_game(is_private: Bool, seed: Int = 1) -> Game {
-  if not is_private { return Game(3s, seed) }
-  var game = Game(3s, seed, Party("KXQ7PM", "wren"))
-  _ = game.join("wren")
-  game
 }
 
 // A game, and the secrets that its players type. Every clue has ten letters.
@@ -949,7 +929,7 @@ fn Table.would_take(self, player: Player, lines: [Line]) -> Bool {
 }
 
 test "WHO offers each player just the moves that they have left" (steps: List<Step>) {
-  var table = Table { game: each(dealt_game(), lit_game(), dealt_party()) }
+  var table = Table { game: each(dealt_game(), lit_game(), dealt_game(is_private: true)) }
   for step in steps {
     _ = table.take_step(step)
     for player in table.game.seating.present() {
@@ -1092,7 +1072,7 @@ fn lit_games() -> List<Game> {
   for player in [hal, ann] { behind_sleepers.seating.set_away(player, true) }
   _ = overdue.join("cy")
   for turn in 0..10 { _ = overdue.seating.pick_hole([wren, hal][turn % 2]) }
-  var hosted = dealt_party()
+  var hosted = dealt_game(is_private: true)
   if edit hosted.party is some(party) { party.hand_over(hal) }
   var games: List<Game> = [dealt_game(), behind_sleepers, overdue, hosted]
   for edit game in games {
@@ -1232,7 +1212,7 @@ test "a break that's asked for changes nothing until the round is over" (
   before: List<Step>,
   after: List<Step>,
 ) {
-  var plain = Table { game: dealt_party() }
+  var plain = Table { game: dealt_game(is_private: true) }
   if each(true, false) {
     for step in [Step.writer_types(:clue), :beats(1)] { _ = plain.take_step(step) }
   }
@@ -1272,7 +1252,7 @@ fn until_rest(mail: [Mail]) -> List<Mail> {
 test "whatever a party has done, any two of three who are present can have a word dealt" (
   steps: List<Step>,
 ) {
-  var table = Table { game: each(new_game(true), dealt_party()) }
+  var table = Table { game: each(new_game(true), dealt_game(is_private: true)) }
   for step in steps { _ = table.take_step(step) }
   while table.game.writer() is not none { table.game.beat() }
   present = table.game.seating.present()
@@ -1281,7 +1261,7 @@ test "whatever a party has done, any two of three who are present can have a wor
     for other in present.filter(player => player != one) {
       var game = copy table.game
       for player in [one, other] { game.obey(player, :start) }
-      game.beats(longest_rest)
+      game.beats(longest_countdown)
       expect game.phase is :writing(_)
     }
   }
@@ -1350,7 +1330,10 @@ fn Table.check_counts(edit self, act: Act) {
 test "every count of missing players is true, and is given once whenever someone leaves the wait" (
   steps: List<Step>,
 ) {
-  var table = Table { game: each(new_game(false), new_game(true), dealt_game(), dealt_party()) }
+  var table = Table {
+    game: each(new_game(false), new_game(true), dealt_game(), dealt_game(is_private: true)),
+  }
+
   table.game.mail.clear()
   for step in steps + List.filled(3, Step.until_dealt) {
     for act in table.game.acts_for(step) { table.check_counts(act) }
