@@ -1,5 +1,6 @@
 // The table: it deals rounds, runs them, and decides what each player is told. It has no clock and
 // no sockets. Time comes in as calls of `beat`, and what it has to say is left in its mail.
+part game/mail
 
 // Nothing in these parts runs.
 part proofs/terms, proofs/events
@@ -21,8 +22,6 @@ const rest_beats = 5
 const longest_rest = rest_beats + 1  // A countdown that begins between beats counts from the next.
 const writing_beats = 30
 const hurry_beats = 7  // The writer is warned when this many are left.
-
-pub data Mail { to: Player, text: Text }
 
 // A star that's ready is lit on the next beat, so that its first letter takes as long as the rest.
 type Draft { writer: Player, word: Text, beats_left: Size = writing_beats, star: Star? = none }
@@ -638,37 +637,4 @@ fn Game.tell_situation(edit self, player: Player) {
   // If their coming back has made three, the table is about to settle, and tell everyone.
   if @phase is :gathering and @seating.present().size >= min_players { return }
   @tell(player, @situation(player))
-}
-
-fn Game.tell(edit self, player: Player, text: Str) {
-  claim @sends(old self, reader => if reader == player { [text] } else { [] })
-
-  if @seating.has(player) { @mail.push(Mail { to: player, text }) }
-}
-
-fn Game.tell_everyone(edit self, text: Str) {
-  claim @sends(old self, _ => [text])
-
-  @mail.append(to_each(@seating.everyone(), _ => text))
-}
-
-// Tells a player one thing, and the rest of the table another.
-fn Game.tell_apart(edit self, player: Player, own_text: Str, others_text: Str) {
-  claim @sends(old self, reader => if reader == player { [own_text] } else { [others_text] })
-
-  @mail.append(to_each(@seating.everyone(), reader => if reader == player {
-    own_text
-  } else {
-    others_text
-  }))
-}
-
-// One piece of mail for each of the players.
-fn to_each(players: [Player], text_for: fn(Player) -> Text) -> List<Mail> {
-  proved require every player in players { players.count_of(player) == 1 }
-  claim every reader: Player {
-    sent_to(reader, result) == if players.has(reader) { [text_for(reader)] } else { [] }
-  }
-
-  players.map(player => Mail { to: player, text: text_for(player) })
 }
