@@ -1,6 +1,7 @@
 // The table: it deals rounds, runs them, and decides what each player is told. It has no clock and
 // no sockets. Time comes in as calls of `beat`, and what it has to say is left in its mail.
 part game/mail
+part game/last_round
 
 // Nothing in these parts runs.
 part proofs/terms, proofs/events
@@ -29,9 +30,6 @@ type Draft { writer: Player, word: Text, beats_left: Size = writing_beats, star:
 // A table is `gathering` while it's short of players, and a private one with enough is `waiting`
 // until it's started. Each other phase runs out by itself, so nobody can hold up the table.
 type Phase = gathering | waiting | resting(beats_left: Size) | writing(Draft) | falling(Round)
-
-// A round as it ended, which was `number` of its game's `rounds`.
-type Finished { round: Round, number: Size, rounds: Size }
 
 pub type Game {
   pace: Duration,  // how long a beat is, for telling players their time
@@ -607,12 +605,6 @@ fn Game.who_is_here(self) -> Text {
   if @party is some(party) { text.add("\n{wording.code_and_host(party)}") }
   if @scores is some(scores) and scores.played > 0 { text.add("\n{wording.standings(scores)}") }
   text
-}
-
-// The last round's ending, which holds its secrets only if this player had a role in it.
-fn Game.recap(self, player: Player) -> Text {
-  last = @last_round else return "There's no round to show."
-  "Round {last.number} of {last.rounds} ended like this:{wording.ending(last.round, player)}"
 }
 
 // What's going on, and what this player should do about it.

@@ -1,0 +1,11 @@
+// LAST, which shows the table's last finished round again.
+part of game
+
+// A round as it ended, which was `number` of its game's `rounds`.
+type Finished { round: Round, number: Size, rounds: Size }
+
+// The last round's ending, which holds its secrets only if this player had a role in it.
+fn Game.recap(self, player: Player) -> Text {
+  last = @last_round else return "There's no round to show."
+  "Round {last.number} of {last.rounds} ended like this:{wording.ending(last.round, player)}"
+}
