@@ -2,6 +2,7 @@
 // no sockets. Time comes in as calls of `beat`, and what it has to say is left in its mail.
 part game/mail
 part game/last_round
+part game/moves
 
 // Nothing in these parts runs.
 part proofs/terms, proofs/events
@@ -428,18 +429,6 @@ fn Game.wait_on(edit self, draft: Draft) {
   @phase = :writing(Draft { ..draft, beats_left })
 }
 
-fn Game.write_clue(edit self, player: Player, text: Str) {
-  claim if (old self).is_sound() { @is_in_step_with(old self) }
-
-  :writing(draft) = @phase else return @tell(player, wording.not_writing)
-  if draft.writer != player { return @tell(player, wording.not_writing) }
-  if draft.star is not none { return @tell(player, wording.already_wound) }
-  star = Star(text) catch fault { return @tell(player, wording.clue_fault(fault)) }
-  if words.gives_away(text, draft.word) { return @tell(player, wording.clue_spells_word) }
-  @phase = :writing(Draft { ..draft, star })
-  @tell_everyone("{player.name} winds the clue into a star...")
-}
-
 // The other roles are only given now, so someone who came or went during the writing is no trouble.
 fn Game.light(edit self, draft: Draft, star: Star) {
   proved require @is_settled() and @phase == :writing(draft) and draft.star == star
@@ -502,57 +491,6 @@ fn Game.let_fall(edit self) {
   round.beat(@rng.below(1 << 40))
   if round.is_over() { return }
   @mail.append(to_each(@seating.everyone(), player => wording.screen(round, player, @pace)))
-}
-
-fn Game.look(edit self, player: Player) fails Refusal {
-  claim if (old self).is_sound() { @is_in_step_with(old self) }
-
-  :falling(round) = edit @phase else fail :round_is_over
-  remains = round.look(player)
-  stake = round.watcher_stake()
-  reply = "\n  {spell(remains)}\n\nYou have one GUESS, for {stake} points."
-  @tell_apart(player, reply, "{player.name} looks, for {stake} points.")
-}
-
-fn Game.guess(edit self, player: Player, text: Str) fails Refusal {
-  claim if (old self).is_sound() { @is_in_step_with(old self) }
-  claim if fails { identical(self, old self) }
-
-  // Only a watcher who guesses learns whether they were right.
-  claim if (old self).verdict(player, text) is some(is_right)
-      and @phase is :falling(round)
-      and player != round.hole
-      and succeeds {
-    round.watchers.get(player) is some(:answered(answer))
-      and answer.is_right == is_right
-      and @has_sent(old self, reader => {
-        if reader == player { [wording.verdict(answer)] } else { ["{player.name} has answered."] }
-      })
-  }
-
-  :falling(round) = edit @phase else fail :round_is_over
-  guess = words.parse_guess(text) else return @tell(player, "Type GUESS and then one word.")
-  if player == round.hole {
-    // The table sees a miss only as a lean.
-    if not round.guess_as_hole(player, guess).is_right {
-      @tell(player, "That isn't the word. Nobody else knows that, and you can still LEAN.")
-      @lean(player)
-    }
-  } else {
-    answer = round.guess(player, guess)
-    @tell_apart(player, wording.verdict(answer), "{player.name} has answered.")
-  }
-}
-
-fn Game.lean(edit self, player: Player) fails Refusal {
-  claim if (old self).is_sound() { @is_in_step_with(old self) }
-
-  :falling(round) = edit @phase else fail :round_is_over
-  if round.lean(player) {
-    @tell_everyone("The black hole has leaned closer.")
-  } else {
-    @tell(player, "You can't lean any closer just yet.")
-  }
 }
 
 fn Game.finish(edit self, round: Round) {
