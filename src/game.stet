@@ -3,6 +3,7 @@
 part game/mail
 part game/last_round
 part game/moves
+part game/roster
 
 // Nothing in these parts runs.
 part proofs/terms, proofs/events
@@ -199,36 +200,6 @@ pub fn Game.beat(edit self) {
   if @phase == :resting(longest_rest) { @phase = :resting(rest_beats) }
 }
 
-fn Game.greet(edit self, player: Player) {
-  claim @sends(old self, reader => if reader == player {
-    [wording.welcome(player.name)]
-  } else if @is_kept_quiet(player.name) {
-    []
-  } else {
-    ["{player.name} sits down."]
-  })
-
-  if @is_kept_quiet(player.name) { return @tell(player, wording.welcome(player.name)) }
-  @tell_apart(player, wording.welcome(player.name), "{player.name} sits down.")
-}
-
-fn Game.unseat(edit self, player: Player) {
-  claim if (old self).is_sound() { @is_sound() }
-  claim if old @phase is :gathering and (old self).is_settled() {
-    @is_settled() and @has_told_shortage()
-  }
-
-  was_short = @phase is :gathering
-  @seating.leave(player)
-  if edit @phase is :falling(round) { round.leave(player) }
-  if edit @party is some(party) { party.leave(player) }
-  if not @is_kept_quiet(player.name) { @tell_everyone(wording.departure(player)) }
-
-  // While a star is lit this waits for the round to end, since the host may be the black hole.
-  if @phase is not :falling(_) { @replace_absent_host() }
-  if was_short { @tell_everyone(@shortage()) }
-}
-
 fn Game.replace_absent_host(edit self) {
   claim if @party is some(party) and party.host != old @party?.host {
     party.host == @seating.longest_seated()?.name
@@ -240,23 +211,6 @@ fn Game.replace_absent_host(edit self) {
   party.hand_over(heir)
   @tell_everyone("{heir.name} is now the host.")
   if @phase is :waiting { @rest() }  // This says whose START the table is waiting for now.
-}
-
-// Until its round ends, nobody hears of any coming or going under the black hole's name. Watchers
-// who knew that it had left could hold off with no risk.
-fn Game.is_kept_quiet(self, name: Str) -> Bool {
-  @phase is :falling(round) and round.hole.name == name
-}
-
-fn Game.wake(edit self, player: Player) {
-  claim if (old self).is_sound() { @is_sound() }
-  claim if not old @seating.is_away(player) { identical(self, old self) }
-  claim every name: Text { @seating.has_name(name) == old @seating.has_name(name) }
-
-  if @seating.is_away(player) {
-    @seating.set_away(player, false)
-    @tell_everyone("{player.name} is back.")
-  }
 }
 
 fn Game.carry_out(edit self, player: Player, command: Command) {
@@ -510,10 +464,6 @@ fn Game.tell_ending(edit self, round: Round) {
   @mail.append(to_each(@seating.everyone(), player => wording.ending(round, player)))
 }
 
-fn Game.tell_if_gone(edit self, hole: Player) {
-  if not @seating.has_name(hole.name) { @tell_everyone(wording.departure(hole)) }
-}
-
 // Counts a finished round in the scores, and keeps it for LAST.
 fn Game.score(edit self, round: Round) {
   proved require round.is_over()
@@ -530,19 +480,6 @@ fn Game.score(edit self, round: Round) {
   }
 
   @break_or_rest()
-}
-
-fn Game.who_is_here(self) -> Text {
-  names = if @phase is :falling(round) {
-    @seating.labels_around(round.hole, @ahead_of_hole)
-  } else {
-    @seating.labels()
-  }
-
-  var text = "At the table: {names.join(", ")}."
-  if @party is some(party) { text.add("\n{wording.code_and_host(party)}") }
-  if @scores is some(scores) and scores.played > 0 { text.add("\n{wording.standings(scores)}") }
-  text
 }
 
 // What's going on, and what this player should do about it.
