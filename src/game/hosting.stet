@@ -1,0 +1,53 @@
+// A private table's host, its START and its breaks.
+part of game
+
+fn Game.needs_start(self) -> Bool { @party is some(party) and party.is_waiting() }
+
+fn Game.start(edit self, player: Player) {
+  claim if (old self).is_sound() { @spares_round_of(old self) }
+
+  edit party = @party else return @tell(player, wording.only_private)
+  if not party.is_waiting() { return @tell(player, "The game is already going.") }
+  if @seating.present().size < min_players { return @tell(player, "It takes three to play.") }
+  match party.start(player) {
+    :begins => @rest()
+    :now_ready => @tell_everyone("{player.name} is ready.")
+    :already_ready => @tell_situation(player)
+  }
+}
+
+fn Game.pause(edit self, player: Player) {
+  claim if (old self).is_sound() { @spares_round_of(old self) }
+
+  edit party = @party else return @tell(player, wording.only_private)
+  if player.name != party.host { return @tell(player, "Only the host can do that.") }
+  if party.is_waiting() { return @tell(player, "The table is already waiting.") }
+  party.ask_for_break()
+  if @phase is :writing(_) | :falling(_) {
+    @tell(player, "There'll be a break after this round.")
+  } else {
+    @break_or_rest()
+  }
+}
+
+// Every round ends here, however it ends, so a break that was asked for always comes.
+fn Game.break_or_rest(edit self) {
+  if edit @party is some(party) and party.begin_break() is some(caller) {
+    @tell_everyone("{caller} calls a break.")
+  }
+
+  @rest()
+}
+
+fn Game.replace_absent_host(edit self) {
+  claim if @party is some(party) and party.host != old @party?.host {
+    party.host == @seating.longest_seated()?.name
+  }
+
+  edit party = @party else return
+  if @seating.has_name(party.host) { return }
+  heir = @seating.longest_seated() else return
+  party.hand_over(heir)
+  @tell_everyone("{heir.name} is now the host.")
+  if @phase is :waiting { @rest() }  // This says whose START the table is waiting for now.
+}
