@@ -1,3 +1,6 @@
+// The helpers that the game's tests share. The tests themselves are in game/, beside the part that
+// has their rule.
+
 const wren: Player = Player { id: 0, name: "wren" }  // writes first
 const hal: Player = Player { id: 1, name: "hal" }    // is the first black hole
 const ann: Player = Player { id: 2, name: "ann" }
@@ -5,8 +8,15 @@ const bob: Player = Player { id: 3, name: "bob" }
 
 const longest_countdown = 6  // in beats, for one that begins between two of them
 
+// Playing by hand.
+
 fn Game.beats(edit self, count: Int) {
   for _ in 0..count { @beat() }
+}
+
+// Ids depend on how many have come and gone, so this goes by name.
+fn texts_for(name: Str, mail: [Mail]) -> List<Text> {
+  mail.filter(item => item.to.name == name).map(item => item.text)
 }
 
 // Returns what a player has been sent since this was last called for them.
@@ -60,33 +70,6 @@ fn lit_game(word: Str = "apple", is_private: Bool = false) -> Game {
   game
 }
 
-test "a silent writer is warned, and then sits out until they type" {
-  var game = dealt_game()
-  game.beats(29)
-  expect game.heard(wren) == "21s left for your CLUE."
-  game.beat()
-  expect game.heard(ann).starts_with("wren wrote nothing")
-  expect game.seating.present() == [hal, ann, bob]
-  expect game.say(wren, "") == "wren is back."
-}
-
-test "a round is called off at once if it loses its writer, or has too few players" {
-  var game = dealt_game()
-  game.leave(wren)
-  expect game.heard(ann).ends_with("called off.\nThe next round begins in 15s.")
-  game.beats(6)
-  game.leave(bob)
-  expect game.heard(ann).ends_with("called off.\nWaiting for 1 more player.")
-}
-
-test "if the next black hole leaves during the writing, someone else takes the role" {
-  var game = dealt_game()
-  game.leave(hal)
-  _ = game.say(wren, "clue cider fruit")
-  game.beat()
-  expect game.heard(ann).contains("You are the BLACK HOLE,")
-}
-
 // Plays the round that has been dealt, in which `winner` answers halfway, if their role allows.
 fn Game.play_round(edit self, winner: Player) {
   :writing(draft) = copy @phase else panic("nothing was dealt")
@@ -95,66 +78,6 @@ fn Game.play_round(edit self, winner: Player) {
   @obey(winner, :look)
   @obey(winner, :guess(draft.word))
   while @phase is not :writing(_) { @beat() }
-}
-
-test "four players play eight rounds, the best one wins, and the next game starts from nothing" {
-  var game = dealt_game()
-  for _ in 0..8 { game.play_round(ann) }
-
-  // In each lap, ann wins 55 as the black hole, and as a watcher when wren and bob write.
-  expect game.heard(hal).contains("""
-    === Game over: ann wins! ===
-    Scores: ann 330, bob 110, wren 110, hal 0.
-
-    The next round begins in 15s.
-
-    === Round 1 of 8 ===
-    """)
-  expect not game.say(hal, "who").contains("Scores")
-}
-
-test "a player who drops keeps their points, unless the table empties" {
-  var game = dealt_game()
-  game.play_round(ann)
-  game.leave(ann)
-  again = game.join("ann")
-  expect game.heard(again).contains("Scores: ann 55, wren 55, bob 0, hal 0.")
-  for player in [wren, hal, again, bob] { game.leave(player) }
-  newcomer = game.join("ann")
-  expect not game.heard(newcomer).contains("Scores")
-}
-
-// The black hole is normally whoever writes next, so hal's turn comes only when wren writes.
-test "a player still gets to be the black hole if the one before them never writes" {
-  does_drop = each(true, false)
-  var game = dealt_game(), holes = Set<Text>()
-  for _ in 0..16 {
-    while game.phase is not :writing(_) { game.beat() }
-    :writing(draft) = copy game.phase else panic("nothing was dealt")
-    if draft.writer.name != "wren" {
-      game.obey(draft.writer, :clue("0123456789"))
-      game.beat()
-      if game.phase is :falling(round) { holes.add(round.hole.name) }
-    } else if does_drop {
-      game.leave(draft.writer)
-      _ = game.join("wren")
-    } else {
-      game.beats(writing_beats)
-      game.obey(draft.writer, :blank)
-    }
-  }
-
-  expect holes.has("hal") and holes.has("ann") and holes.has("bob")
-}
-
-test "a writer whose round is called off by someone else's drop still gets their turn" {
-  var game = dealt_game()
-  if each(true, false) { _ = game.say(wren, "clue cider fruit") }
-  for player in [ann, bob] { game.leave(player) }
-  expect game.heard(wren).contains("The round is called off.")
-  _ = game.join("ann")
-  game.beats(longest_countdown)
-  expect game.heard(wren).contains("You are the WRITER.")
 }
 
 // Generated play.
@@ -206,28 +129,23 @@ fn steps_of(turns: [Turn]) -> List<Step> {
 // One call of the game, in terms that give away no table's secrets.
 type Act = beat | joins(Name) | leaves(Player) | types(Player, Line)
 
-fn Game.acts_for(self, step: Step) -> List<Act> {
-  match step {
-    :beats(count) => List.filled(count, Act.beat)
-    :types(name, line) => @typing(@named(name.name), [line])
-    :writer_types(line) => @typing(@writer(), [line])
-    :hole_types(line) => if @phase is :falling(round) { @typing(round.hole, [line]) } else { [] }
-    :answers(name, is_right) =>
-      @typing(@named(name.name), [:look, if is_right { :right_guess } else { :wrong_guess }])
-    :comes_or_goes(name) => [
-      if @named(name.name) is some(player) { :leaves(player) } else { :joins(name) },
-    ]
-    :until_dealt => @acts_until_dealt()
-    :host_types(line) => if @party is some(party) {
-      @typing(@named(party.host), [line])
-    } else {
-      []
-    }
-    :two_start if @phase is :waiting => {
-      starts = @seating.present().last_items(2).map(player => Act.types(player, :start))
-      starts + List.filled(longest_countdown, Act.beat)
-    }
-    :two_start => []
+fn Act.is_by(self, name: Str) -> Bool {
+  match self {
+    :beat => false
+    :joins(newcomer) => newcomer.name == name
+    :leaves(player) | :types(player, _) => player.name == name
+  }
+}
+
+fn Game.named(self, name: Str) -> Player? {
+  @seating.everyone().first_where(player => player.name == name)
+}
+
+fn Game.writer(self) -> Player? {
+  match @phase {
+    :writing(draft) => draft.writer
+    :falling(round) => round.writer
+    :gathering | :waiting | :resting(_) => none
   }
 }
 
@@ -259,15 +177,28 @@ fn Game.acts_until_dealt(self) -> List<Act> {
   acts
 }
 
-fn Game.named(self, name: Str) -> Player? {
-  @seating.everyone().first_where(player => player.name == name)
-}
-
-fn Game.writer(self) -> Player? {
-  match @phase {
-    :writing(draft) => draft.writer
-    :falling(round) => round.writer
-    :gathering | :waiting | :resting(_) => none
+fn Game.acts_for(self, step: Step) -> List<Act> {
+  match step {
+    :beats(count) => List.filled(count, Act.beat)
+    :types(name, line) => @typing(@named(name.name), [line])
+    :writer_types(line) => @typing(@writer(), [line])
+    :hole_types(line) => if @phase is :falling(round) { @typing(round.hole, [line]) } else { [] }
+    :answers(name, is_right) =>
+      @typing(@named(name.name), [:look, if is_right { :right_guess } else { :wrong_guess }])
+    :comes_or_goes(name) => [
+      if @named(name.name) is some(player) { :leaves(player) } else { :joins(name) },
+    ]
+    :until_dealt => @acts_until_dealt()
+    :host_types(line) => if @party is some(party) {
+      @typing(@named(party.host), [line])
+    } else {
+      []
+    }
+    :two_start if @phase is :waiting => {
+      starts = @seating.present().last_items(2).map(player => Act.types(player, :start))
+      starts + List.filled(longest_countdown, Act.beat)
+    }
+    :two_start => []
   }
 }
 
@@ -278,21 +209,6 @@ type Table {
   miss: Text = "pear",
   word: Text = "apple",
   revealed_word: Text = "",  // of the last round that finished
-}
-
-// Returns the mail that it sends.
-fn Table.act(edit self, act: Act) -> List<Mail> {
-  was_lit = @game.phase is :falling(_)
-  match act {
-    :beat => @game.beat()
-    :joins(name) => _ = @game.join(name.name)
-    :leaves(player) => @game.leave(player)
-    :types(player, line) => @game.obey(player, @command_for(line))
-  }
-
-  if @game.phase is :writing(draft) { @word = draft.word }
-  if was_lit and @game.phase is not :falling(_) { @revealed_word = @word }
-  @game.take_mail()
 }
 
 fn Table.command_for(self, line: Line) -> Command {
@@ -316,91 +232,23 @@ fn Table.command_for(self, line: Line) -> Command {
   }
 }
 
+// Returns the mail that it sends.
+fn Table.act(edit self, act: Act) -> List<Mail> {
+  was_lit = @game.phase is :falling(_)
+  match act {
+    :beat => @game.beat()
+    :joins(name) => _ = @game.join(name.name)
+    :leaves(player) => @game.leave(player)
+    :types(player, line) => @game.obey(player, @command_for(line))
+  }
+
+  if @game.phase is :writing(draft) { @word = draft.word }
+  if was_lit and @game.phase is not :falling(_) { @revealed_word = @word }
+  @game.take_mail()
+}
+
 fn Table.take_step(edit self, step: Step) -> List<Mail> {
   var mail = List<Mail>()
   for act in @game.acts_for(step) { mail.append(@act(act)) }
   mail
-}
-
-// A plain scorekeeper, written from README.md, for clues of ten letters.
-type Ledger {
-  totals: Map<Text, Int> = Map(),
-  rounds_left: Int = 0,
-  fallen: Int = 0,
-  won: Map<Player, Int> = Map(),  // in this round, by each player with a role
-  stakes: Map<Player, Int> = Map(),
-  has_guessed: Set<Player> = Set(),
-}
-
-fn Ledger.note(edit self, act: Act, writer: Player, hole: Player) {
-  if act is :beat { @fallen = min(@fallen + 1, 10) }
-  :types(player, line) = act else return
-  if player == writer or not @won.has(player) { return }
-  if line is :look and player != hole { _ = @stakes.get_or_insert(player, 10 + 9 * @fallen) }
-  if line is not :right_guess | :wrong_guess { return }
-  stake = if player == hole { 100 - 9 * @fallen } else { @stakes.get(player) else return }
-  if not @has_guessed.add(player) or line is :wrong_guess { return }
-  @won[player] = stake
-  if player != hole { @won[writer] = max(@won[writer], stake) }
-}
-
-// Adds up a finished round, and returns the scores as the table should announce them.
-fn Ledger.close_round(edit self) -> Text {
-  for player, points in @won { @totals.get_or_insert(player.name, 0) += points }
-  self = Ledger { totals: @totals, rounds_left: @rounds_left - 1 }
-  best_first = @totals.keys().sorted().sorted_by(name => -@totals[name])
-  "Scores: {best_first.map(name => "{name} {@totals[name]}").join(", ")}."
-}
-
-test "over whole games, the announced scores are what a plain scorekeeper gets" (turns: Turns) {
-  var table = Table { game: new_game(each(false, true)) }, ledger = Ledger {}
-  for step in [turns, turns, turns, turns].flat_map(lap => steps_of(lap)) {
-    for act in table.game.acts_for(step) {
-      before = copy table.game.phase
-      mail = table.act(act)
-      present = table.game.seating.present()
-      match (before, table.game.phase) {
-        (:resting(_), :writing(_)) => if ledger.rounds_left == 0 {
-          ledger = Ledger { rounds_left: present.size * if present.size < 5 { 2 } else { 1 } }
-        }
-        (:writing(_), :falling(_)) => ledger.won = Map.of(present, player => (player, 0))
-        (:falling(round), after) => {
-          ledger.note(act, round.writer, round.hole)
-          if after is not :falling(_) {
-            scores = ledger.close_round()
-            for player in table.game.seating.everyone() {
-              heard = mail.filter(item => item.to == player).map(item => item.text).join("\n")
-              expect heard.lines().has(scores)
-              expect heard.contains("Game over") == (ledger.rounds_left == 0)
-            }
-          }
-        }
-        else => {}
-      }
-
-      if table.game.seating.everyone().is_empty() { ledger = Ledger {} }
-    }
-  }
-}
-
-test "those who tie for the most points share the win" {
-  var game = dealt_game()
-  for turn in 0..8 {
-    game.play_round(if turn < 4 { ann } else { wren })
-  }
-
-  expect game.heard(hal).contains("=== Game over: ann and wren share the win! ===")
-}
-
-// Ids depend on how many have come and gone, so this goes by name.
-fn texts_for(name: Str, mail: [Mail]) -> List<Text> {
-  mail.filter(item => item.to.name == name).map(item => item.text)
-}
-
-fn Act.is_by(self, name: Str) -> Bool {
-  match self {
-    :beat => false
-    :joins(newcomer) => newcomer.name == name
-    :leaves(player) | :types(player, _) => player.name == name
-  }
 }
