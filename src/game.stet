@@ -14,7 +14,7 @@ import ./player { Player }
 import ./round { Refusal, Round, alike_rounds_end_alike }
 import ./scores { Scores }
 import ./seating { JoinRefusal, Seating }
-import ./star { Mark, Star, spell }
+import ./star { Mark, Star }
 import ./wording
 import ./words { Deck }
 
@@ -209,7 +209,7 @@ fn Game.carry_out(edit self, player: Player, command: Command) {
     }
     :last => @tell(player, @recap(player))
     :help => @tell(player, wording.help)
-    :unknown => @tell(player, "That isn't a command. HELP lists them.")
+    :unknown => @tell(player, wording.unknown_command)
     :blank | :quit => {}  // The connection ends itself after QUIT, and then calls `leave`.
   }
 }
@@ -256,7 +256,7 @@ fn Game.settle(edit self) {
     :gathering => if has_enough { @rest() }
     :waiting | :resting(_) => if not has_enough { @rest() }
     :writing(draft) => if not has_enough or not @seating.has(draft.writer) {
-      @tell_everyone("The round is called off.")
+      @tell_everyone(wording.called_off)
       @break_or_rest()
     }
     :falling(round) => if round.is_over() { @finish(round) }

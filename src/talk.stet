@@ -25,7 +25,7 @@ pub const options: listener.Options = listener.Options {
 unique type Seated { place: Place } cleanup state.leave(place)
 
 pub fn handle_connection(edit connection: listener.Connection) {
-  send(edit connection, "{wording.banner}\n")
+  say(edit connection, wording.banner)
   seated = tasks.limit_waits(naming_time, () => take_seat(edit connection)) else return
   connection.idle_timeout = forever  // A player may only watch. TCP keepalive drops a dead one.
   play(edit connection, seated.place)
@@ -90,7 +90,7 @@ fn play(edit connection: listener.Connection, place: Place) {
   loop {
     outbox = state.take_outbox(place)
     send(edit connection, outbox.text())
-    if outbox.has_overflowed { return send(edit connection, "You fell too far behind.\n") }
+    if outbox.has_overflowed { return say(edit connection, wording.too_far_behind) }
 
     input = connection.read_line_or(
       max_line_size,
@@ -105,15 +105,17 @@ fn play(edit connection: listener.Connection, place: Place) {
 
     line = input else continue
     if replace(edit is_in_long_line, false) {
-      send(edit connection, "That line is too long.\n")
+      say(edit connection, wording.line_too_long)
       continue
     }
 
     typed = command.parse(line.utf8_lossy())
-    if typed is :quit { return send(edit connection, "Goodbye.\n") }
+    if typed is :quit { return say(edit connection, wording.goodbye) }
     state.obey(place, typed)
   }
 }
+
+fn say(edit connection: listener.Connection, text: Str) { send(edit connection, "{text}\n") }
 
 // Lines end with CR LF, which every kind of client shows properly.
 fn send(edit connection: listener.Connection, lines: Str) {
@@ -123,11 +125,13 @@ fn send(edit connection: listener.Connection, lines: Str) {
 
 // The listener calls this whenever a connection ends, unless handle_connection returned normally.
 pub fn send_goodbye(socket: net.Conn, reason: listener.EndReason) {
-  match reason {
-    :full => _ = Net.write(socket, "The server is full.\r\n")
-    :draining => _ = Net.write(socket, "The server is shutting down.\r\n")
-    :idle => _ = Net.write(socket, "Come back when you've thought of a name.\r\n")
-    :too_long => _ = Net.write(socket, "That line is too long.\r\n")
-    :stopped(_) | :closed | :aborted => {}
+  last_words = match reason {
+    :full => wording.server_full
+    :draining => wording.shutting_down
+    :idle => wording.too_slow_to_sit
+    :too_long => wording.line_too_long
+    :stopped(_) | :closed | :aborted => return
   }
+
+  _ = Net.write(socket, "{last_words}\r\n")
 }

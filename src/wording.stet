@@ -1,14 +1,15 @@
-// The longer things that the server says. Whatever is secret in a Round is asked for in the name of
-// the player who will read it.
+// All that the server says. Other modules decide when, and to whom. Whatever is secret in a Round
+// is asked for in the name of the player who will read it.
 import ./party { Party }
 import ./player { Player }
 import ./round { Answer, Refusal, Round, Watch }
 import ./scores { Scores }
-import ./star { ClueFault, max_letters, min_letters, spell }
+import ./star { ClueFault, Mark, max_letters, min_letters, spell }
 import ./woodcut
 
-pub const question = "What's your name?"
+// The greeting.
 
+pub const question = "What's your name?"
 pub const banner = """
     ▟▀▀▙
     ▜▄▄▛~-._.-~( )   WHAT THE STAR HAS LEFT
@@ -20,40 +21,54 @@ pub const banner = """
   {question}
   """
 
-pub const help = """
-  The writer winds a clue to a secret word into a star. Letter by letter it
-  falls into the black hole, where one player sits reading. The rest watch.
-  The later you look, the more a right answer pays. But if the black hole
-  gets the word first, everyone who hasn't answered gets nothing.
-
-    CLUE <text>    the writer: set the clue
-    LOOK           a watcher, once: read whatever the star has left
-    GUESS <word>   a watcher after looking, or the black hole: one try
-    LEAN           the black hole: bluff. A wrong guess looks just the same
-    WHO            see who is here, the scores, and what's going on
-    LAST           see again how the last round ended
-    START          at a private table: the host, or any two, begin play
-    PAUSE          at a private table: the host calls a break between rounds
-    HELP, QUIT
-  """
-
-const has_guess = "You have one GUESS."
-pub const already_wound = "Your clue is already wound."
-pub const not_writing = "It isn't your turn to write."
-pub const clue_spells_word = "That clue has the word in it. Try another."
-pub const only_private = "That's only for a private table."
+// Coming and going, and WHO.
 
 pub fn welcome(name: Str) -> Text { "Welcome, {name}.\n\n{help}\n" }
 
+pub fn sitting_down(player: Player) -> Text { "{player.name} sits down." }
+
 pub fn departure(player: Player) -> Text { "{player.name} has left." }
 
-pub fn gathering(missing: Int) -> Text {
-  "Waiting for {missing.with_noun("more player", "more players")}."
-}
+pub fn coming_back(player: Player) -> Text { "{player.name} is back." }
+
+pub fn roster(labels: [Text]) -> Text { "At the table: {labels.join(", ")}." }
 
 pub fn code_and_host(party: Party) -> Text {
   "This table's code is {party.code}, and {party.host} is the host."
 }
+
+// Waiting between rounds.
+
+pub fn waiting_for_players(missing: Int) -> Text {
+  "Waiting for {missing.with_noun("more player", "more players")}."
+}
+
+pub fn waiting_for_start(host: Str) -> Text { "Waiting for {host} to type START." }
+
+pub fn countdown(time: Duration) -> Text { "The next round begins in {time}." }
+
+// START, PAUSE and the host.
+
+pub const only_private = "That's only for a private table."
+pub const already_going = "The game is already going."
+pub const too_few_to_start = "It takes three to play."
+pub const only_the_host = "Only the host can do that."
+pub const already_waiting = "The table is already waiting."
+pub const break_to_come = "There'll be a break after this round."
+
+pub fn ready(player: Player) -> Text { "{player.name} is ready." }
+
+pub fn break_called(caller: Str) -> Text { "{caller} calls a break." }
+
+pub fn new_host(heir: Player) -> Text { "{heir.name} is now the host." }
+
+// Writing the clue.
+
+pub const not_writing = "It isn't your turn to write."
+pub const already_wound = "Your clue is already wound."
+pub const clue_spells_word = "That clue has the word in it. Try another."
+pub const time_is_up = "Time is up. You'll sit out until you press Enter."
+pub const called_off = "The round is called off."
 
 pub fn heading(scores: Scores) -> Text { "\n=== Round {scores.played + 1} of {scores.rounds} ===" }
 
@@ -65,6 +80,16 @@ pub fn assignment(word: Str, time: Duration) -> Text {
     """
 }
 
+pub fn writer_at_work(writer: Player) -> Text {
+  "{writer.name} has the word, and is writing a clue."
+}
+
+pub fn hurry(time: Duration) -> Text { "{time} left for your CLUE." }
+
+pub fn wrote_nothing(writer: Player) -> Text {
+  "{writer.name} wrote nothing, and sits out for now."
+}
+
 pub fn clue_fault(fault: ClueFault) -> Text {
   match fault {
     :not_plain => "A clue can have only A to Z, digits and plain punctuation. Try another."
@@ -72,6 +97,16 @@ pub fn clue_fault(fault: ClueFault) -> Text {
     :too_long => "A clue can have at most {max_letters} letters. Try another."
   }
 }
+
+pub fn winding(writer: Player) -> Text { "{writer.name} winds the clue into a star..." }
+
+// While a star is lit.
+
+const has_guess = "You have one GUESS."
+pub const not_one_word = "Type GUESS and then one word."
+pub const hole_missed = "That isn't the word. Nobody else knows that, and you can still LEAN."
+pub const leaned = "The black hole has leaned closer."
+pub const lean_too_soon = "You can't lean any closer just yet."
 
 pub table refusal(reason: Refusal) -> Str {
   :round_is_over   => "No star is lit just now."
@@ -131,6 +166,12 @@ pub fn screen(round: Round, player: Player, pace: Duration) -> Text {
   }
 }
 
+pub fn look(remains: [Mark], stake: Int) -> Text {
+  "\n  {spell(remains)}\n\nYou have one GUESS, for {stake} points."
+}
+
+pub fn looked(watcher: Player, stake: Int) -> Text { "{watcher.name} looks, for {stake} points." }
+
 pub fn verdict(answer: Answer) -> Text {
   if answer.is_right {
     "Right! Your {answer.stake} points are safe."
@@ -138,6 +179,12 @@ pub fn verdict(answer: Answer) -> Text {
     "That isn't the word."
   }
 }
+
+pub fn answered(watcher: Player) -> Text { "{watcher.name} has answered." }
+
+// The end of a round or a game, and LAST.
+
+pub const no_last_round = "There's no round to show."
 
 pub fn ending(round: Round, player: Player) -> Text {
   headline = if round.has_hole_won() {
@@ -191,3 +238,34 @@ pub fn game_over(scores: Scores) -> Text {
 
   "\n=== Game over: {result} ===\n{standings(scores)}\n"
 }
+
+pub fn recap(round: Round, number: Size, rounds: Size, player: Player) -> Text {
+  "Round {number} of {rounds} ended like this:{ending(round, player)}"
+}
+
+// Help, and trouble with a connection.
+
+pub const help = """
+  The writer winds a clue to a secret word into a star. Letter by letter it
+  falls into the black hole, where one player sits reading. The rest watch.
+  The later you look, the more a right answer pays. But if the black hole
+  gets the word first, everyone who hasn't answered gets nothing.
+
+    CLUE <text>    the writer: set the clue
+    LOOK           a watcher, once: read whatever the star has left
+    GUESS <word>   a watcher after looking, or the black hole: one try
+    LEAN           the black hole: bluff. A wrong guess looks just the same
+    WHO            see who is here, the scores, and what's going on
+    LAST           see again how the last round ended
+    START          at a private table: the host, or any two, begin play
+    PAUSE          at a private table: the host calls a break between rounds
+    HELP, QUIT
+  """
+
+pub const unknown_command = "That isn't a command. HELP lists them."
+pub const line_too_long = "That line is too long."
+pub const goodbye = "Goodbye."
+pub const too_far_behind = "You fell too far behind."
+pub const too_slow_to_sit = "Come back when you've thought of a name."
+pub const server_full = "The server is full."
+pub const shutting_down = "The server is shutting down."

@@ -7,11 +7,11 @@ fn Game.start(edit self, player: Player) {
   claim if (old self).is_sound() { @spares_round_of(old self) }
 
   edit party = @party else return @tell(player, wording.only_private)
-  if not party.is_waiting() { return @tell(player, "The game is already going.") }
-  if @seating.present().size < min_players { return @tell(player, "It takes three to play.") }
+  if not party.is_waiting() { return @tell(player, wording.already_going) }
+  if @seating.present().size < min_players { return @tell(player, wording.too_few_to_start) }
   match party.start(player) {
     :begins => @rest()
-    :now_ready => @tell_everyone("{player.name} is ready.")
+    :now_ready => @tell_everyone(wording.ready(player))
     :already_ready => @tell_situation(player)
   }
 }
@@ -20,11 +20,11 @@ fn Game.pause(edit self, player: Player) {
   claim if (old self).is_sound() { @spares_round_of(old self) }
 
   edit party = @party else return @tell(player, wording.only_private)
-  if player.name != party.host { return @tell(player, "Only the host can do that.") }
-  if party.is_waiting() { return @tell(player, "The table is already waiting.") }
+  if player.name != party.host { return @tell(player, wording.only_the_host) }
+  if party.is_waiting() { return @tell(player, wording.already_waiting) }
   party.ask_for_break()
   if @phase is :writing(_) | :falling(_) {
-    @tell(player, "There'll be a break after this round.")
+    @tell(player, wording.break_to_come)
   } else {
     @break_or_rest()
   }
@@ -33,7 +33,7 @@ fn Game.pause(edit self, player: Player) {
 // Every round ends here, however it ends, so a break that was asked for always comes.
 fn Game.break_or_rest(edit self) {
   if edit @party is some(party) and party.begin_break() is some(caller) {
-    @tell_everyone("{caller} calls a break.")
+    @tell_everyone(wording.break_called(caller))
   }
 
   @rest()
@@ -48,6 +48,6 @@ fn Game.replace_absent_host(edit self) {
   if @seating.has_name(party.host) { return }
   heir = @seating.longest_seated() else return
   party.hand_over(heir)
-  @tell_everyone("{heir.name} is now the host.")
+  @tell_everyone(wording.new_host(heir))
   if @phase is :waiting { @rest() }  // This says whose START the table is waiting for now.
 }

@@ -6,6 +6,6 @@ type Finished { round: Round, number: Size, rounds: Size }
 
 // The last round's ending, which holds its secrets only if this player had a role in it.
 fn Game.recap(self, player: Player) -> Text {
-  last = @last_round else return "There's no round to show."
-  "Round {last.number} of {last.rounds} ended like this:{wording.ending(last.round, player)}"
+  last = @last_round else return wording.no_last_round
+  wording.recap(last.round, last.number, last.rounds, player)
 }

@@ -11,7 +11,7 @@ fn Game.write_clue(edit self, player: Player, text: Str) {
   star = Star(text) catch fault { return @tell(player, wording.clue_fault(fault)) }
   if words.gives_away(text, draft.word) { return @tell(player, wording.clue_spells_word) }
   @phase = :writing(Draft { ..draft, star })
-  @tell_everyone("{player.name} winds the clue into a star...")
+  @tell_everyone(wording.winding(player))
 }
 
 fn Game.look(edit self, player: Player) fails Refusal {
@@ -20,8 +20,7 @@ fn Game.look(edit self, player: Player) fails Refusal {
   :falling(round) = edit @phase else fail :round_is_over
   remains = round.look(player)
   stake = round.watcher_stake()
-  reply = "\n  {spell(remains)}\n\nYou have one GUESS, for {stake} points."
-  @tell_apart(player, reply, "{player.name} looks, for {stake} points.")
+  @tell_apart(player, wording.look(remains, stake), wording.looked(player, stake))
 }
 
 fn Game.guess(edit self, player: Player, text: Str) fails Refusal {
@@ -41,16 +40,16 @@ fn Game.guess(edit self, player: Player, text: Str) fails Refusal {
   }
 
   :falling(round) = edit @phase else fail :round_is_over
-  guess = words.parse_guess(text) else return @tell(player, "Type GUESS and then one word.")
+  guess = words.parse_guess(text) else return @tell(player, wording.not_one_word)
   if player == round.hole {
     // The table sees a miss only as a lean.
     if not round.guess_as_hole(player, guess).is_right {
-      @tell(player, "That isn't the word. Nobody else knows that, and you can still LEAN.")
+      @tell(player, wording.hole_missed)
       @lean(player)
     }
   } else {
     answer = round.guess(player, guess)
-    @tell_apart(player, wording.verdict(answer), "{player.name} has answered.")
+    @tell_apart(player, wording.verdict(answer), wording.answered(player))
   }
 }
 
@@ -59,8 +58,8 @@ fn Game.lean(edit self, player: Player) fails Refusal {
 
   :falling(round) = edit @phase else fail :round_is_over
   if round.lean(player) {
-    @tell_everyone("The black hole has leaned closer.")
+    @tell_everyone(wording.leaned)
   } else {
-    @tell(player, "You can't lean any closer just yet.")
+    @tell(player, wording.lean_too_soon)
   }
 }

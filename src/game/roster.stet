@@ -11,7 +11,7 @@ fn Game.greet(edit self, player: Player) {
   })
 
   if @is_kept_quiet(player.name) { return @tell(player, wording.welcome(player.name)) }
-  @tell_apart(player, wording.welcome(player.name), "{player.name} sits down.")
+  @tell_apart(player, wording.welcome(player.name), wording.sitting_down(player))
 }
 
 fn Game.unseat(edit self, player: Player) {
@@ -38,7 +38,7 @@ fn Game.wake(edit self, player: Player) {
 
   if @seating.is_away(player) {
     @seating.set_away(player, false)
-    @tell_everyone("{player.name} is back.")
+    @tell_everyone(wording.coming_back(player))
   }
 }
 
@@ -59,7 +59,7 @@ fn Game.who_is_here(self) -> Text {
     @seating.labels()
   }
 
-  var text = "At the table: {names.join(", ")}."
+  var text = wording.roster(names)
   if @party is some(party) { text.add("\n{wording.code_and_host(party)}") }
   if @scores is some(scores) and scores.played > 0 { text.add("\n{wording.standings(scores)}") }
   text

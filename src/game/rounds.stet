@@ -35,18 +35,11 @@ fn Game.wait_on(edit self, draft: Draft) {
   beats_left = draft.beats_left - 1
   if beats_left == 0 {
     @seating.set_away(draft.writer, true)
-    @tell_apart(
-      draft.writer,
-      "Time is up. You'll sit out until you press Enter.",
-      "{draft.writer.name} wrote nothing, and sits out for now.",
-    )
+    @tell_apart(draft.writer, wording.time_is_up, wording.wrote_nothing(draft.writer))
     return @break_or_rest()
   }
 
-  if beats_left == hurry_beats {
-    @tell(draft.writer, "{@pace * beats_left} left for your CLUE.")
-  }
-
+  if beats_left == hurry_beats { @tell(draft.writer, wording.hurry(@pace * beats_left)) }
   @phase = :writing(Draft { ..draft, beats_left })
 }
 

@@ -26,19 +26,20 @@ fn Game.rest(edit self) {
 fn Game.situation(self, player: Player) -> Text {
   match @phase {
     :gathering => @shortage()
-    :waiting =>
-      "Waiting for {@party?.host else panic("the common table is waiting")} to type START."
-    :resting(beats) => "The next round begins in {@pace * min(beats, rest_beats)}."
+    :waiting => wording.waiting_for_start(@party?.host else panic("the common table is waiting"))
+    :resting(beats) => wording.countdown(@pace * min(beats, rest_beats))
     :writing(draft) if draft.writer == player and draft.star is not none => wording.already_wound
     :writing(draft) if draft.writer == player => {
       wording.assignment(draft.word, @pace * draft.beats_left)
     }
-    :writing(draft) => "{draft.writer.name} has the word, and is writing a clue."
+    :writing(draft) => wording.writer_at_work(draft.writer)
     :falling(round) => wording.role(round, player)
   }
 }
 
-fn Game.shortage(self) -> Text { wording.gathering(min_players - @seating.present().size) }
+fn Game.shortage(self) -> Text {
+  wording.waiting_for_players(min_players - @seating.present().size)
+}
 
 fn Game.tell_situation(edit self, player: Player) {
   // If their coming back has made three, the table is about to settle, and tell everyone.

@@ -168,7 +168,7 @@ spec fn Game.sends(self, before: Game, texts_for: fn(Player) -> [Text]) -> Bool 
 spec fn Game.has_told_shortage(self) -> Bool {
   missing = 3 - @seating.present().size
   missing >= 1 and every reader in @seating.everyone() {
-    sent_to(reader, @mail).last() == wording.gathering(missing)
+    sent_to(reader, @mail).last() == wording.waiting_for_players(missing)
   }
 }
 
