@@ -2,15 +2,13 @@
 import net
 import tasks
 import server/listener
-import ./arrival { Arrival, Choice }
+import ./arrival { Newcomer }
 import ./command
-import ./player { max_name_size }
 import ./seating { JoinRefusal }
 import ./state { Place, TableRefusal }
 import ./wording
 
 const max_line_size = 1024
-const max_wrong_codes = 3
 const naming_time = 5m
 
 // There's no cap on memory. A connection's changes send the whole table's mail, so a cap would end
@@ -33,56 +31,41 @@ pub fn handle_connection(edit connection: listener.Connection) {
 
 // Asks until it gets a free name at a table. Returns none if the connection should end.
 fn take_seat(edit connection: listener.Connection) -> Seated? {
-  var wish = Choice.unsaid  // the latest code or NEW, until the question is asked again
-  var wrong_codes = 0
+  var newcomer = Newcomer()
   loop {
     line = connection.read_line(max_line_size).utf8_lossy()
     if command.parse(line) is :quit { return none }
-    Arrival { name: given, choice } = arrival.parse(line)
-    if choice is not :unsaid { wish = choice }
-    name = given else {
-      send(edit connection, "A name is 1 to {max_name_size} letters (A to Z) or digits. Yours?\n")
-      continue
-    }
-
-    // As a name, a code would be announced to whoever is at the table.
-    if choice is :unsaid and state.is_open(name.upper_ascii()) {
-      wish = :code(name.upper_ascii())
-      send(edit connection, "That's the table's code. Your name?\n")
-      continue
-    }
-
-    place = match wish {
-      :unsaid => state.join(:common, name)
-      :new_table => state.open(name)
-      :code(code) => state.join(:private(code), name)
-    } catch refusal {
-      match refusal {
-        JoinRefusal.name_taken => {
-          send(edit connection, "Someone here has that name. Another?\n")
-          continue
-        }
-        JoinRefusal.table_full => {
-          send(edit connection, "The table is full.\n")
-          return none
-        }
-        TableRefusal.unknown_code => {
-          send(edit connection, "No table has that code.\n")
-          wrong_codes += 1
-          if wrong_codes == max_wrong_codes { return none }
-        }
-        TableRefusal.too_many_tables => {
-          send(edit connection, "No more tables can be opened just now.\n")
-        }
+    return seat(edit newcomer, line) catch refusal {
+      sequel = newcomer.refuse(refusal)
+      say(edit connection, wording.not_seated(refusal))
+      match sequel {
+        :ask_for_name => {}  // The refusal itself does that.
+        :ask_afresh => say(edit connection, wording.question)
+        :hang_up => return none
       }
 
-      wish = :unsaid
-      send(edit connection, "{wording.question}\n")
       continue
     }
-
-    return Seated { place }
   }
+}
+
+// Seats a newcomer where their answers so far ask.
+fn seat(edit newcomer: Newcomer, line: Str) -> Seated fails arrival.Refusal {
+  (name, wish) = newcomer.hear(line, code => state.is_open(code))
+  place = match wish {
+    :unsaid => state.join(:common, name)
+    :new_table => state.open(name)
+    :code(code) => state.join(:private(code), name)
+  } catch refusal {
+    match refusal {
+      JoinRefusal.name_taken => fail :name_taken
+      JoinRefusal.table_full => fail :table_full
+      TableRefusal.unknown_code => fail :unknown_code
+      TableRefusal.too_many_tables => fail :too_many_tables
+    }
+  }
+
+  Seated { place }
 }
 
 fn play(edit connection: listener.Connection, place: Place) {

@@ -1,7 +1,8 @@
 // All that the server says. Other modules decide when, and to whom. Whatever is secret in a Round
 // is asked for in the name of the player who will read it.
+import ./arrival
 import ./party { Party }
-import ./player { Player }
+import ./player { Player, max_name_size }
 import ./round { Answer, Refusal, Round, Watch }
 import ./scores { Scores }
 import ./star { ClueFault, Mark, max_letters, min_letters, spell }
@@ -20,6 +21,17 @@ pub const banner = """
 
   {question}
   """
+
+pub fn not_seated(reason: arrival.Refusal) -> Text {
+  match reason {
+    :bad_name => "A name is 1 to {max_name_size} letters (A to Z) or digits. Yours?"
+    :lone_code => "That's the table's code. Your name?"
+    :name_taken => "Someone here has that name. Another?"
+    :table_full => "The table is full."
+    :unknown_code => "No table has that code."
+    :too_many_tables => "No more tables can be opened just now."
+  }
+}
 
 // Coming and going, and WHO.
 

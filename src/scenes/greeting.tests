@@ -48,6 +48,15 @@ test "a name that's also an HTTP method can open a table or give a code" {
   })
 }
 
+test "asking for a seat at a full table ends the connection" {
+  with_server(() => {
+    for i in 0..100 { _ = send("player{i}", "player{i}\n") }
+    catch_up(["late"])
+    reply = write_bytes("late", "late\n", 1s)
+    expect reply.bytes() == "The table is full.\r\n" and reply.is_closed()
+  })
+}
+
 // Codes and NEW.
 
 test "the third unknown code ends the connection, whatever came between them" {
