@@ -32,7 +32,6 @@ pub type Game {
   seating: Seating = Seating(),
   scores: Scores? = none,  // none between games
   phase: Phase = :gathering,
-  ahead_of_hole: List<Player> = [],      // in the line, as the latest star began to fall
   last_round: Frozen<Finished>? = none,  // frozen, since every change to a table copies its Game
   mail: List<Mail> = [],
 }

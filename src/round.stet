@@ -30,6 +30,9 @@ pub type Round {
   pub readonly writer: Player,
   pub readonly hole: Player,
   pub readonly watchers: Map<Player, Watch>,
+  // Those who stood before the black hole in the line to write. WHO goes on listing it behind them
+  // if it gives up its seat, since nobody may learn of that until the round ends.
+  pub readonly ahead_of_hole: List<Player>,
   word: Text,
   star: Star,
   last_call: Size = last_call_beats,
@@ -40,9 +43,16 @@ pub type Round {
   claim @writer != @hole and not @watchers.has(@writer) and not @watchers.has(@hole)
 
 // Each of `players` who has no other role watches.
-pub fn Round.new(writer: Player, hole: Player, players: [Player], word: Str, star: Star) -> Round {
+pub fn Round.new(
+  writer: Player,
+  hole: Player,
+  players: [Player],
+  take ahead_of_hole: List<Player>,
+  word: Str,
+  star: Star,
+) -> Round {
   require writer != hole
-  claim result.writer == writer and result.hole == hole
+  claim result.writer == writer and result.hole == hole and result.ahead_of_hole == ahead_of_hole
   claim result.word == word and identical(result.star, star)
 
   // Every other player has their look and their guess to come, and nobody else has a role.
@@ -66,7 +76,7 @@ pub fn Round.new(writer: Player, hole: Player, players: [Player], word: Str, sta
     if player != writer and player != hole { watchers[player] = :holding }
   }
 
-  Round { writer, hole, watchers, word, star }
+  Round { writer, hole, watchers, ahead_of_hole, word, star }
 }
 
 // A right answer is paid for the share of the clue that its player did without.
@@ -317,6 +327,7 @@ pub fn Round.payouts(self) -> List<(Player, Int)> {
 pub spec fn Round.looks_like(self, other: Round) -> Bool {
   @writer == other.writer
     and @hole == other.hole
+    and @ahead_of_hole == other.ahead_of_hole
     and @star.looks_like(other.star)
     and @last_call == other.last_call
     and @has_leaned == other.has_leaned

@@ -8,7 +8,7 @@ const stranger: Player = Player { id: 4, name: "ann" }
 
 // The clue has ten letters, so each one is worth nine points.
 fn new_round() -> Round {
-  Round(writer, hole, [writer, hole, ann, bob], "apple", Star("cider fruit"))
+  Round(writer, hole, [writer, hole, ann, bob], ahead_of_hole: [], "apple", Star("cider fruit"))
 }
 
 // Letters fall from left to right.

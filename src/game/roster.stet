@@ -54,7 +54,7 @@ fn Game.tell_if_gone(edit self, hole: Player) {
 
 fn Game.who_is_here(self) -> Text {
   names = if @phase is :falling(round) {
-    @seating.labels_around(round.hole, @ahead_of_hole)
+    @seating.labels_around(round.hole, round.ahead_of_hole)
   } else {
     @seating.labels()
   }

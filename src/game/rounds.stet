@@ -67,14 +67,14 @@ fn Game.light(edit self, draft: Draft, star: Star) {
     and every guess: Text { round.is_word(guess) == words.is_match(guess, draft.word) }
 
   hole = @seating.pick_hole(draft.writer)
-  round = Round(draft.writer, hole, @seating.present(), draft.word, star)
+
+  // The writer is about to go to the back of the line.
+  ahead_of_hole = @seating.ahead_of(hole).filter(player => player != draft.writer)
+  round = Round(draft.writer, hole, @seating.present(), ahead_of_hole, draft.word, star)
   proof seating.has_a_third(@seating, draft.writer, hole)
   prove not round.is_over()
   prove every watcher, _ in round.watchers { @seating.has(watcher) }
   @phase = :falling(round)
-
-  // The writer is about to go to the back.
-  @ahead_of_hole = @seating.ahead_of(hole).filter(player => player != draft.writer)
   @tell_roles(round)
 }
 

@@ -46,7 +46,6 @@ spec fn Game.looks_like(self, other: Game) -> Bool {
   @pace == other.pace
     and @party == other.party
     and identical(@seating, other.seating)
-    and @ahead_of_hole == other.ahead_of_hole
     and identical(@scores, other.scores)
     and match (@last_round, other.last_round) {
       (some(last), some(other_last)) => last.value.looks_like(other_last.value)
@@ -195,6 +194,6 @@ pub proof fn hole_comes_and_goes_unseen(game: Game, round: Round, event: Event, 
 
   if game.after(event) returns later {
     prove later.seating.differs_only_in(round.hole.name, game.seating)
-    seating.labels_hide_the_hole(later.seating, game.seating, round.hole, game.ahead_of_hole)
+    seating.labels_hide_the_hole(later.seating, game.seating, round.hole, round.ahead_of_hole)
   }
 }
