@@ -258,6 +258,9 @@ fn Game.settle(edit self) {
       @tell_everyone(wording.called_off)
       @break_or_rest()
     }
-    :falling(round) => if round.is_over() { @finish(round) }
+    :falling(round) => if round.is_over() {
+      @finish(round)
+      @break_or_rest()
+    }
   }
 }

@@ -115,6 +115,8 @@ fn Game.finish(edit self, round: Round) {
   @tell_if_gone(round.hole)
   @replace_absent_host()
   @score(round)
+  @keep_for_last(round)
+  if @current_scores().is_final() { @end_game() } else { @tell_standings() }
 }
 
 fn Game.tell_ending(edit self, round: Round) {

@@ -1,20 +1,21 @@
 // A game's scores, and its end.
 part of game
 
-// Counts a finished round in the scores, and keeps it for LAST.
+// The first deal of a game begins its scores, so every round has some.
+fn Game.current_scores(self) -> edit Scores {
+  @scores else panic("a round was dealt without a score")
+}
+
 fn Game.score(edit self, round: Round) {
   proved require round.is_over()
 
-  edit scores = @scores else panic("a round was dealt without a score")
-  scores.add_round(round.payouts())
-  @last_round = Frozen.of(Finished { round, number: scores.played, rounds: scores.rounds })
-  if scores.is_final() {
-    @tell_everyone(wording.game_over(scores))
-    @scores = none
-    if edit @party is some(party) { party.end_game() }
-  } else {
-    @tell_everyone(wording.standings(scores))
-  }
+  @current_scores().add_round(round.payouts())
+}
 
-  @break_or_rest()
+fn Game.tell_standings(edit self) { @tell_everyone(wording.standings(@current_scores())) }
+
+fn Game.end_game(edit self) {
+  @tell_everyone(wording.game_over(@current_scores()))
+  @scores = none
+  if edit @party is some(party) { party.end_game() }
 }
