@@ -22,7 +22,7 @@ const min_players = 3  // a writer, a black hole and a watcher
 
 // A table is `gathering` while it's short of players, and a private one with enough is `waiting`
 // until it's started. Each other phase runs out by itself, so nobody can hold up the table.
-type Phase = gathering | waiting | resting(beats_left: Size) | writing(Draft) | falling(Round)
+type Phase = gathering | waiting | resting(Countdown) | writing(Draft) | falling(Round)
 
 pub type Game {
   pace: Duration,  // how long a beat is, for telling players their time
@@ -42,9 +42,7 @@ pub type Game {
   }
   // Nor does it shorten a countdown, and one that it begins has five whole beats after the next.
   claim every pub method except [beat] {
-    if @phase is :resting(beats) {
-      beats == if old @phase is :resting(was) { was } else { 6 }
-    }
+    if @countdown() is some(beats) { beats == (old @countdown() else 6) }
   }
   // Nobody's coming, going or typing moves a player back in the line to write.
   claim every pub method except [beat] { seating.keeps_places(old @seating, @seating) }
@@ -165,16 +163,16 @@ pub fn Game.beat(edit self) {
   claim terminates
   claim match old @phase {
     :gathering | :waiting => true
-    :resting(1) => @phase is :writing(_)
+    :resting(_) if old @countdown() == 1 => @phase is :writing(_)
     else => @beats_to_deal() < old @beats_to_deal()
   }
 
   // A countdown that a beat begins has five to go, and no word is dealt until one has run out.
-  claim if @phase is :resting(beats) {
-    beats == if old @phase is :resting(was) { was - 1 } else { 5 }
+  claim if @countdown() is some(beats) {
+    beats == if old @countdown() is some(was) { was - 1 } else { 5 }
   }
 
-  claim if @phase is :writing(_) { old @phase is :writing(_) | :resting(1) }
+  claim if @phase is :writing(_) { old @phase is :writing(_) or old @countdown() == 1 }
 
   // The line moves only once its writer has had their turn: their star is lit, or their time is up.
   claim if old @phase is :writing(draft) and (draft.star is not none or draft.beats_left == 1) {
@@ -185,9 +183,7 @@ pub fn Game.beat(edit self) {
 
   @advance()
   @settle()
-
-  // A countdown that this beat has begun counts from now.
-  if @phase == :resting(longest_rest) { @phase = :resting(rest_beats) }
+  @count_down()
 }
 
 fn Game.carry_out(edit self, player: Player, command: Command) {
@@ -213,14 +209,14 @@ fn Game.carry_out(edit self, player: Player, command: Command) {
   }
 }
 
+// Gives a beat to the round in play, if there is one.
 fn Game.advance(edit self) {
   proved require @is_settled()
   claim @is_sound()
   claim if old @has_host() { @has_host() }
 
   match copy @phase {
-    :gathering | :waiting => {}
-    :resting(beats) => if beats > 1 { @phase = :resting(beats - 1) } else { @deal() }
+    :gathering | :waiting | :resting(_) => {}
     :writing(draft) => {
       if draft.star is some(star) { @light(draft, star) } else { @wait_on(draft) }
       if @phase is not :writing(_) { @seating.end_turn(draft.writer) }

@@ -1,8 +1,9 @@
 // The waits between rounds.
 part of game
 
-const rest_beats = 5
-const longest_rest = rest_beats + 1  // A countdown that begins between beats counts from the next.
+// A countdown lasts five whole beats. So it starts to run on a beat: the one that calls for it, or
+// else the next.
+type Countdown { beats_left: Size = 5, is_running: Bool = false }
 
 // Counts down to the next round, or waits for more players or for START, and tells the table which.
 fn Game.rest(edit self) {
@@ -16,10 +17,24 @@ fn Game.rest(edit self) {
   } else if @needs_start() {
     :waiting
   } else {
-    :resting(longest_rest)
+    :resting(Countdown {})
   }
 
   @mail.append(to_each(@seating.everyone(), player => @situation(player)))
+}
+
+// This comes last in a beat, so that it finds any countdown that the beat has called for.
+fn Game.count_down(edit self) {
+  proved require @is_settled()
+
+  :resting(countdown) = edit @phase else return
+  if not countdown.is_running {
+    countdown.is_running = true
+  } else if countdown.beats_left > 1 {
+    countdown.beats_left -= 1
+  } else {
+    @deal()
+  }
 }
 
 // What's going on, and what this player should do about it.
@@ -27,7 +42,7 @@ fn Game.situation(self, player: Player) -> Text {
   match @phase {
     :gathering => @shortage()
     :waiting => wording.waiting_for_start(@party?.host else panic("the common table is waiting"))
-    :resting(beats) => wording.countdown(@pace * min(beats, rest_beats))
+    :resting(countdown) => wording.countdown(@pace * countdown.beats_left)
     :writing(draft) if draft.writer == player and draft.star is not none => wording.already_wound
     :writing(draft) if draft.writer == player => {
       wording.assignment(draft.word, @pace * draft.beats_left)

@@ -54,7 +54,7 @@ spec fn Game.looks_like(self, other: Game) -> Bool {
     }
     and match (@phase, other.phase) {
       (:gathering, :gathering) | (:waiting, :waiting) => true
-      (:resting(beats), :resting(other_beats)) => beats == other_beats
+      (:resting(countdown), :resting(other_countdown)) => countdown == other_countdown
       (:writing(draft), :writing(other_draft)) => draft.looks_like(other_draft)
       (:falling(round), :falling(other_round)) => round.looks_like(other_round)
       else => false

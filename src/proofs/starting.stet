@@ -9,7 +9,7 @@ pub proof fn two_can_always_start(game: Game, one: Player, other: Player) {
 
   claim if game.after(:types(one, :start)) returns first
       and first.after(:types(other, :start)) returns second {
-    second.phase == :resting(6)
+    second.countdown() == 6
   }
 
   start_counts(game, one)
@@ -20,16 +20,16 @@ pub proof fn two_can_always_start(game: Game, one: Player, other: Player) {
 
 // A START leaves a countdown running, or else leaves its player as the one who is ready.
 proof fn start_counts(game: Game, player: Player) {
-  require game.is_settled(), game.phase is :waiting or game.phase == :resting(6)
+  require game.is_settled(), game.phase is :waiting or game.countdown() == 6
   require game.seating.present().has(player)
 
   claim if game.after(:types(player, :start)) returns later {
     is_second = game.party?.status is some(:waiting(some(ready))) and ready != player
     later.seating == game.seating
       and if game.phase is :resting(_) or is_second {
-        later.phase == :resting(6)
+        later.countdown() == 6
       } else {
-        later.phase == :resting(6)
+        later.countdown() == 6
           or (later.phase is :waiting and later.party?.status == Status.waiting(player))
       }
   }

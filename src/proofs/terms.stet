@@ -17,7 +17,11 @@ pub spec fn Game.is_settled(self) -> Bool {
 spec fn Game.is_sound(self) -> Bool {
   @beats_to_deal() <= 81 and @follows_party() and match @phase {
     :gathering | :waiting => true
-    :resting(beats) => 1 <= beats <= longest_rest
+    :resting(countdown) => if countdown.is_running {
+      1 <= countdown.beats_left <= 5
+    } else {
+      countdown.beats_left == 5
+    }
     :writing(draft) => @scores is not none and draft.beats_left >= 1
     :falling(round) => @scores is not none
       and every watcher, watch in round.watchers { @seating.has(watcher) or not watch.is_waiting() }
@@ -137,13 +141,22 @@ spec fn Game.has_kept(self, before: Game, round: Round) -> Bool {
 // The most beats that can pass until a word is dealt, or the table finds that it's short of
 // players or has to wait for START.
 spec fn Game.beats_to_deal(self) -> Int {
-  from_lighting = star.max_letters + round.last_call_beats + longest_rest
+  from_lighting = star.max_letters + round.last_call_beats + 6
   match @phase {
     :gathering | :waiting => 0
-    :resting(beats) => beats
+    :resting(countdown) => countdown.beats_to_go()
     :writing(draft) => from_lighting + if draft.star is none { draft.beats_left } else { 1 }
-    :falling(round) => round.beats_left() + longest_rest
+    :falling(round) => round.beats_left() + 6
   }
+}
+
+// How many more beats a countdown takes, counting the one that deals. It's none if there isn't one.
+spec fn Game.countdown(self) -> Int? {
+  if @phase is :resting(countdown) { countdown.beats_to_go() } else { none }
+}
+
+spec fn Countdown.beats_to_go(self) -> Int {
+  if @is_running { @beats_left } else { @beats_left + 1 }
 }
 
 pub spec fn Game.unsent(self) -> [Mail] { @mail }
