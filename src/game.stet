@@ -91,10 +91,12 @@ pub fn Game.join(edit self, name: Str) -> Player fails JoinRefusal {
     })
   }
 
+  before = @current_wait()
   player = @seating.join(name)
   @greet(player)
   @tell(player, @who_is_here())
-  if @phase is :gathering { @rest() } else { @tell(player, @situation(player)) }
+  @settle()
+  @report(before, :arrival(player))
   player
 }
 
@@ -109,8 +111,10 @@ pub fn Game.leave(edit self, player: Player) {
   claim never panics except [Scores.add_round, Scores.standings]
   claim terminates
 
+  before = @current_wait()
   @unseat(player)
   @settle()
+  @report(before, :departure)
 
   // The next party starts afresh.
   if @seating.everyone().is_empty() {
@@ -150,9 +154,11 @@ pub fn Game.obey(edit self, player: Player, command: Command) {
     identical(@scores, old @scores) and (old @phase is :gathering or identical(@phase, old @phase))
   }
 
+  before = @current_wait()
   @wake(player)
   @carry_out(player, command)
   @settle()
+  @report(before, if command is :who { :question(player) } else { :other })
 }
 
 pub fn Game.beat(edit self) {
@@ -181,8 +187,10 @@ pub fn Game.beat(edit self) {
     @seating.everyone() == old @seating.everyone()
   }
 
+  before = @current_wait()
   @advance()
   @settle()
+  @report(before, :other)
   @count_down()
 }
 
@@ -198,10 +206,7 @@ fn Game.carry_out(edit self, player: Player, command: Command) {
     :lean => @lean(player) catch refusal { @tell(player, wording.refusal(refusal)) }
     :start => @start(player)
     :pause => @pause(player)
-    :who => {
-      @tell(player, @who_is_here())
-      @tell_situation(player)
-    }
+    :who => @tell(player, @who_is_here())
     :last => @tell(player, @recap(player))
     :help => @tell(player, wording.help)
     :unknown => @tell(player, wording.unknown_command)
@@ -225,7 +230,7 @@ fn Game.advance(edit self) {
   }
 }
 
-// Ends a phase that's finished, or that has lost the players it needs.
+// Ends a phase that's finished, or that no longer suits the table's players or its party.
 fn Game.settle(edit self) {
   proved require @is_sound()
   claim @is_settled() and @seating == old @seating
@@ -246,17 +251,15 @@ fn Game.settle(edit self) {
 
   claim old @phase is :gathering | :waiting or @beats_to_deal() <= old @beats_to_deal()
 
-  has_enough = @seating.present().size >= min_players
   match @phase {
-    :gathering => if has_enough { @rest() }
-    :waiting | :resting(_) => if not has_enough { @rest() }
-    :writing(draft) => if not has_enough or not @seating.has(draft.writer) {
+    :gathering | :waiting | :resting(_) => @choose_wait()
+    :writing(draft) => if is_short(@seating) or not @seating.has(draft.writer) {
       @tell_everyone(wording.called_off)
-      @break_or_rest()
+      @choose_wait()
     }
     :falling(round) => if round.is_over() {
       @finish(round)
-      @break_or_rest()
+      @choose_wait()
     }
   }
 }

@@ -1,4 +1,5 @@
-// A private table's host, its START and its breaks.
+// A private table's host, its START and its breaks. These change only the party, and the table's
+// wait follows from that as it settles.
 part of game
 
 fn Game.needs_start(self) -> Bool { @party is some(party) and party.is_waiting() }
@@ -8,11 +9,11 @@ fn Game.start(edit self, player: Player) {
 
   edit party = @party else return @tell(player, wording.only_private)
   if not party.is_waiting() { return @tell(player, wording.already_going) }
-  if @seating.present().size < min_players { return @tell(player, wording.too_few_to_start) }
+  if is_short(@seating) { return @tell(player, wording.too_few_to_start) }
   match party.start(player) {
-    :begins => @rest()
+    :begins => {}
     :now_ready => @tell_everyone(wording.ready(player))
-    :already_ready => @tell_situation(player)
+    :already_ready => @tell(player, wording.waiting_for_start(party.host))
   }
 }
 
@@ -23,20 +24,13 @@ fn Game.pause(edit self, player: Player) {
   if player.name != party.host { return @tell(player, wording.only_the_host) }
   if party.is_waiting() { return @tell(player, wording.already_waiting) }
   party.ask_for_break()
-  if @phase is :writing(_) | :falling(_) {
-    @tell(player, wording.break_to_come)
-  } else {
-    @break_or_rest()
-  }
+  if @phase is :writing(_) | :falling(_) { @tell(player, wording.break_to_come) }
 }
 
-// Every round ends here, however it ends, so a break that was asked for always comes.
-fn Game.break_or_rest(edit self) {
+fn Game.begin_due_break(edit self) {
   if edit @party is some(party) and party.begin_break() is some(caller) {
     @tell_everyone(wording.break_called(caller))
   }
-
-  @rest()
 }
 
 fn Game.replace_absent_host(edit self) {
@@ -49,5 +43,4 @@ fn Game.replace_absent_host(edit self) {
   heir = @seating.longest_seated() else return
   party.hand_over(heir)
   @tell_everyone(wording.new_host(heir))
-  if @phase is :waiting { @rest() }  // This says whose START the table is waiting for now.
 }

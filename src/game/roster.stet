@@ -16,11 +16,8 @@ fn Game.greet(edit self, player: Player) {
 
 fn Game.unseat(edit self, player: Player) {
   claim if (old self).is_sound() { @is_sound() }
-  claim if old @phase is :gathering and (old self).is_settled() {
-    @is_settled() and @has_told_shortage()
-  }
+  claim if old @phase is :gathering and (old self).is_settled() { @is_settled() }
 
-  was_short = @phase is :gathering
   @seating.leave(player)
   if edit @phase is :falling(round) { round.leave(player) }
   if edit @party is some(party) { party.leave(player) }
@@ -28,7 +25,6 @@ fn Game.unseat(edit self, player: Player) {
 
   // While a star is lit this waits for the round to end, since the host may be the black hole.
   if @phase is not :falling(_) { @replace_absent_host() }
-  if was_short { @tell_everyone(@shortage()) }
 }
 
 fn Game.wake(edit self, player: Player) {

@@ -22,7 +22,7 @@ fn Game.deal(edit self) {
   scores = @scores else Scores(@seating.present().size)
   @tell_everyone(wording.heading(scores))
   @scores = scores
-  @mail.append(to_each(@seating.everyone(), player => @situation(player)))
+  @tell_situations()
 }
 
 fn Game.wait_on(edit self, draft: Draft) {
@@ -36,7 +36,7 @@ fn Game.wait_on(edit self, draft: Draft) {
   if beats_left == 0 {
     @seating.set_away(draft.writer, true)
     @tell_apart(draft.writer, wording.time_is_up, wording.wrote_nothing(draft.writer))
-    return @break_or_rest()
+    return @choose_wait()
   }
 
   if beats_left == hurry_beats { @tell(draft.writer, wording.hurry(@pace * beats_left)) }

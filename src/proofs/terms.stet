@@ -5,7 +5,7 @@ part of game
 // go on. It waits for more players only if it has too few, and for START only if its party does.
 pub spec fn Game.is_settled(self) -> Bool {
   has_enough = @seating.present().size >= 3
-  @is_sound() and match @phase {
+  @is_sound() and @follows_party() and match @phase {
     :gathering => not has_enough
     :waiting | :resting(_) => has_enough
     :writing(draft) => has_enough and @seating.has(draft.writer)
@@ -15,7 +15,8 @@ pub spec fn Game.is_settled(self) -> Bool {
 
 // What's true even before the table has settled. A round waits for nobody who has left.
 spec fn Game.is_sound(self) -> Bool {
-  @beats_to_deal() <= 81 and @follows_party() and match @phase {
+  is_between_rounds = @phase is :gathering | :waiting | :resting(_)
+  @beats_to_deal() <= 81 and (is_between_rounds or not @needs_start()) and match @phase {
     :gathering | :waiting => true
     :resting(countdown) => if countdown.is_running {
       1 <= countdown.beats_left <= 5
@@ -48,17 +49,12 @@ spec fn Game.is_in_step_with(self, before: Game) -> Bool {
     and identical(@scores, before.scores)
 }
 
-// Whether a START or a PAUSE has left the line, the scores and any round alone, and hasn't added to
-// a countdown.
+// Whether a START or a PAUSE has left the phase, the line and the scores alone.
 spec fn Game.spares_round_of(self, before: Game) -> Bool {
   @is_sound()
+    and identical(@phase, before.phase)
     and @seating == before.seating
     and identical(@scores, before.scores)
-    and match before.phase {
-      :gathering | :waiting => @phase is :gathering | :waiting | :resting(_)
-      :resting(_) => @phase is :gathering | :waiting or @phase == before.phase
-      :writing(_) | :falling(_) => identical(@phase, before.phase)
-    }
 }
 
 spec fn Game.is_in_phase_of(self, before: Game) -> Bool {
