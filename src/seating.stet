@@ -136,14 +136,16 @@ pub fn Seating.end_turn(edit self, writer: Player) {
   proved require @has(writer)
   claim never panics
   claim @has_sent_back(old self, writer)
-  claim @seats == old (@seats.without(@place(writer)) + [@seats[@place(writer)]])
+  claim @seats == old (@seats.without(@place_in_line(writer)) + [@seats[@place_in_line(writer)]])
   claim @present().size == old @present().size
   claim every player: Player { @has(player) == old @has(player) }
   claim every name: Text { @has_name(name) == old @has_name(name) }
 
   // Everyone who was behind them moves up, so their turn comes.
   claim every player in old @everyone() {
-    if old (@place(player) > @place(writer)) { @place(player) == old @place(player) - 1 }
+    if old (@place_in_line(player) > @place_in_line(writer)) {
+      @place_in_line(player) == old @place_in_line(player) - 1
+    }
   }
 
   seat = @seats.remove(@position(writer))
@@ -189,7 +191,7 @@ fn Seating.position(self, player: Player) -> Int {
 }
 
 // How many are ahead of a player in the line to write.
-spec fn Seating.place(self, player: Player) -> Int {
+spec fn Seating.place_in_line(self, player: Player) -> Int {
   @seats.find_where(seat => seat.player == player) else @seats.size
 }
 
@@ -199,7 +201,8 @@ spec fn Seating.waited_at_least(self, stars: Int) -> Int {
 
 // Whether the player has gone to the back of the line, and the rest have closed up.
 pub spec fn Seating.has_sent_back(self, before: Seating, player: Player) -> Bool {
-  before.has(player) and @everyone() == before.everyone().without(before.place(player)) + [player]
+  before.has(player)
+    and @everyone() == before.everyone().without(before.place_in_line(player)) + [player]
 }
 
 pub spec fn Seating.differs_only_in(self, name: Str, other: Seating) -> Bool {
@@ -208,7 +211,9 @@ pub spec fn Seating.differs_only_in(self, name: Str, other: Seating) -> Bool {
 
 pub spec fn keeps_places(before: Seating, after: Seating) -> Bool {
   every seat in before.seats {
-    if after.has(seat.player) { after.place(seat.player) <= before.place(seat.player) }
+    if after.has(seat.player) {
+      after.place_in_line(seat.player) <= before.place_in_line(seat.player)
+    }
   }
 }
 

@@ -7,11 +7,12 @@ pub const min_letters = 10
 // One column of the clue as a player reads it. Both sides see the gaps between its words.
 pub type Mark = letter(u8) | blank | gap
 
-type Place = in_star | in_hole | between_words
+// Where one column of the clue is now. A space is on neither side.
+type Side = in_star | in_hole | between_words
 
-pub type Star { pub readonly clue: Text, places: List<Place> }
-  claim @places.size == @clue.size
-  claim every at, place in @places { (place is :between_words) == (@clue[at] == ' ') }
+pub type Star { pub readonly clue: Text, sides: List<Side> }
+  claim @sides.size == @clue.size
+  claim every at, side in @sides { (side is :between_words) == (@clue[at] == ' ') }
   claim min_letters <= @size() <= max_letters
 
 pub type ClueFault = not_plain | too_short | too_long
@@ -23,23 +24,23 @@ pub fn Star.new(text: Str) -> Star fails ClueFault {
 
   clue = text.words().list().join(" ").upper_ascii()
   if not clue.bytes.all(byte => byte is ' '..='~') { fail :not_plain }
-  places = clue.bytes.map(byte => if byte == ' ' { Place.between_words } else { Place.in_star })
-  size = places.count(place => place is :in_star)
+  sides = clue.bytes.map(byte => if byte == ' ' { Side.between_words } else { Side.in_star })
+  size = sides.count(side => side is :in_star)
   if size < min_letters { fail :too_short }
   if size > max_letters { fail :too_long }
-  Star { clue, places }
+  Star { clue, sides }
 }
 
-pub fn Star.left(self) -> Int { @places.count(place => place is :in_star) }
+pub fn Star.left(self) -> Int { @sides.count(side => side is :in_star) }
 
-pub fn Star.fallen(self) -> Int { @places.count(place => place is :in_hole) }
+pub fn Star.fallen(self) -> Int { @sides.count(side => side is :in_hole) }
 
 pub fn Star.size(self) -> Int { @left() + @fallen() }
 
 // Whether this is the same clue as before, and nothing has come back out of the hole.
 pub spec fn Star.follows(self, before: Star) -> Bool {
-  @clue == before.clue and every at, place in before.places {
-    if place is :in_hole { @places[at] is :in_hole }
+  @clue == before.clue and every at, side in before.sides {
+    if side is :in_hole { @sides[at] is :in_hole }
   }
 }
 
@@ -55,12 +56,12 @@ pub fn Star.peel(edit self, dice: Size) {
   claim @follows(old self)
 
   var to_skip = dice % @left()
-  for at in 0..@places.size {
-    invariant 0 <= to_skip < @places[at..].count(place => place is :in_star)
+  for at in 0..@sides.size {
+    invariant 0 <= to_skip < @sides[at..].count(side => side is :in_star)
 
-    if @places[at] is not :in_star { continue }
+    if @sides[at] is not :in_star { continue }
     if to_skip == 0 {
-      @places[at] = :in_hole
+      @sides[at] = :in_hole
       return
     }
 
@@ -82,10 +83,10 @@ pub fn Star.swallowed(self) -> List<Mark> {
   @letters_at(:in_hole)
 }
 
-fn Star.letters_at(self, side: Place) -> List<Mark> {
-  List.filled_by(@places.size, at => {
-    place = @places[at]
-    if place is :between_words { :gap } else if place == side { :letter(@clue[at]) } else { :blank }
+fn Star.letters_at(self, shown: Side) -> List<Mark> {
+  List.filled_by(@sides.size, at => {
+    side = @sides[at]
+    if side is :between_words { :gap } else if side == shown { :letter(@clue[at]) } else { :blank }
   })
 }
 
@@ -93,13 +94,13 @@ fn Star.letters_at(self, side: Place) -> List<Mark> {
 pub proof fn each_letter_is_on_one_side(star: Star, at: Size) {
   require at < star.clue.size
 
-  spec sides = (star.remains()[at], star.swallowed()[at])
+  spec marks = (star.remains()[at], star.swallowed()[at])
   spec letter = Mark.letter(star.clue[at])
   claim star.remains().size == star.clue.size == star.swallowed().size
   claim if star.clue[at] == ' ' {
-    sides == (:gap, :gap)
+    marks == (:gap, :gap)
   } else {
-    sides == (letter, :blank) or sides == (:blank, letter)
+    marks == (letter, :blank) or marks == (:blank, letter)
   }
 }
 

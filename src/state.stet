@@ -15,8 +15,8 @@ pub shared port Shared = SharedState<State>
 
 pub type TableId = common | private(code: Text)
 
-// Names and ids only tell players apart at one table.
-pub data Place { table: TableId, player: Player }
+// A player and their table, since names and ids only tell players apart at one table.
+pub data Occupant { table: TableId, player: Player }
 
 pub type TableRefusal = unknown_code | too_many_tables
 
@@ -48,7 +48,7 @@ fn State.add_room(edit self, table: TableId, party: Party?) {
   @rooms.put(table, Room { game: Game(@pace, seed: Random.below(Int.max_value()), party) })
 }
 
-fn State.open(edit self, edit tx: Tx, host: Str) -> Place {
+fn State.open(edit self, edit tx: Tx, host: Str) -> Occupant {
   claim fails == (old @rooms.size() > 50)
   claim if succeeds {
     not (old @rooms).has(result.table) and @only_changes(result.table, old self)
@@ -62,7 +62,7 @@ fn State.open(edit self, edit tx: Tx, host: Str) -> Place {
   @join(edit tx, :private(code), host) catch _ { panic("a new table refused its host") }
 }
 
-fn State.join(edit self, edit tx: Tx, table: TableId, name: Str) -> Place {
+fn State.join(edit self, edit tx: Tx, table: TableId, name: Str) -> Occupant {
   claim @only_changes(table, old self)
   claim if succeeds { result.table == table and (old @rooms).has(table) }
 
@@ -70,25 +70,25 @@ fn State.join(edit self, edit tx: Tx, table: TableId, name: Str) -> Place {
   player = room.game.join(name)
   room.outboxes.put(player.id, Outbox())
   room.deliver_mail(edit tx, table)
-  Place { table, player }
+  Occupant { table, player }
 }
 
-fn State.leave(edit self, edit tx: Tx, place: Place) {
-  claim @only_changes(place.table, old self)
+fn State.leave(edit self, edit tx: Tx, occupant: Occupant) {
+  claim @only_changes(occupant.table, old self)
 
-  edit room = @rooms.at_to_edit(place.table)
-  room.game.leave(place.player)
-  room.deliver_mail(edit tx, place.table)
-  room.outboxes.remove(place.player.id)
-  if place.table is :private(_) and room.outboxes.is_empty() { @rooms.remove(place.table) }
+  edit room = @rooms.at_to_edit(occupant.table)
+  room.game.leave(occupant.player)
+  room.deliver_mail(edit tx, occupant.table)
+  room.outboxes.remove(occupant.player.id)
+  if occupant.table is :private(_) and room.outboxes.is_empty() { @rooms.remove(occupant.table) }
 }
 
-fn State.obey(edit self, edit tx: Tx, place: Place, command: Command) {
-  claim @only_changes(place.table, old self)
+fn State.obey(edit self, edit tx: Tx, occupant: Occupant, command: Command) {
+  claim @only_changes(occupant.table, old self)
 
-  edit room = @rooms.at_to_edit(place.table)
-  room.game.obey(place.player, command)
-  room.deliver_mail(edit tx, place.table)
+  edit room = @rooms.at_to_edit(occupant.table)
+  room.game.obey(occupant.player, command)
+  room.deliver_mail(edit tx, occupant.table)
 }
 
 fn State.beat(edit self, edit tx: Tx) {
@@ -99,11 +99,11 @@ fn State.beat(edit self, edit tx: Tx) {
   }
 }
 
-fn State.take_outbox(edit self, place: Place) -> Outbox {
-  claim @only_changes(place.table, old self)
-  claim (old @rooms).get(place.table)?.outboxes.get(place.player.id) == result
+fn State.take_outbox(edit self, occupant: Occupant) -> Outbox {
+  claim @only_changes(occupant.table, old self)
+  claim (old @rooms).get(occupant.table)?.outboxes.get(occupant.player.id) == result
 
-  replace(edit @rooms.at_to_edit(place.table).outboxes.at_to_edit(place.player.id), Outbox())
+  replace(edit @rooms.at_to_edit(occupant.table).outboxes.at_to_edit(occupant.player.id), Outbox())
 }
 
 // Whether every other table's game and outboxes are just as they were.
@@ -136,7 +136,7 @@ spec fn Room.has_delivered(self, before: Room, id: Int, unsent: [Mail]) -> Bool 
 }
 
 // Opens a private table, and seats its host there.
-pub fn open(host: Str) -> Place {
+pub fn open(host: Str) -> Occupant {
   shared_state.change(Shared, (state, tx) => state.open(edit tx, host))
 }
 
@@ -144,16 +144,16 @@ pub fn is_open(code: Str) -> Bool {
   shared_state.read(Shared, state => state.rooms.has(:private(code)))
 }
 
-pub fn join(table: TableId, name: Str) -> Place {
+pub fn join(table: TableId, name: Str) -> Occupant {
   shared_state.change(Shared, (state, tx) => state.join(edit tx, table, name))
 }
 
-pub fn leave(place: Place) {
-  shared_state.change(Shared, (state, tx) => state.leave(edit tx, place))
+pub fn leave(occupant: Occupant) {
+  shared_state.change(Shared, (state, tx) => state.leave(edit tx, occupant))
 }
 
-pub fn obey(place: Place, command: Command) {
-  shared_state.change(Shared, (state, tx) => state.obey(edit tx, place, command))
+pub fn obey(occupant: Occupant, command: Command) {
+  shared_state.change(Shared, (state, tx) => state.obey(edit tx, occupant, command))
 }
 
 pub fn beat() {
@@ -169,12 +169,12 @@ pub fn mail_signal(table: TableId, player: Player) -> tasks.Notify {
   signal
 }
 
-pub fn has_mail(place: Place) -> Bool {
+pub fn has_mail(occupant: Occupant) -> Bool {
   shared_state.read(Shared, state => {
-    state.rooms.at(place.table).outboxes.at(place.player.id) != Outbox()
+    state.rooms.at(occupant.table).outboxes.at(occupant.player.id) != Outbox()
   })
 }
 
-pub fn take_outbox(place: Place) -> Outbox {
-  shared_state.change(Shared, (state, _) => state.take_outbox(place))
+pub fn take_outbox(occupant: Occupant) -> Outbox {
+  shared_state.change(Shared, (state, _) => state.take_outbox(occupant))
 }

@@ -39,7 +39,7 @@ test "however far behind its players are, a change to a table takes little memor
       tasks.isolated(limits: tasks.Limits { memory: 2 << 20 }, () => match change {
         :beat => beat()
         :visits => leave(join(:common, "visitor"))
-        :slow_reader_leaves => if slow is some(place) { leave(place) }
+        :slow_reader_leaves => if slow is some(occupant) { leave(occupant) }
         :types(command) => obey(seated[0], command)
         :collects => _ = take_outbox(seated[0])
       })
@@ -51,7 +51,7 @@ test "however far behind its players are, a change to a table takes little memor
 test "a connection can afford to end a round at a table that thousands have played at" {
   set_time_limit(120s)
   var state = State(3s), tx = Tx.for_test()
-  var seated = List<Place>()
+  var seated = List<Occupant>()
   for round in 0..40 {
     while seated.size < 100 {
       name = "round{round.zero_pad(3)}seat{seated.size.zero_pad(4)}"
@@ -59,25 +59,25 @@ test "a connection can afford to end a round at a table that thousands have play
     }
 
     for _ in 0..6 { state.beat(edit tx) }
-    for place in seated { state.obey(edit tx, place, :clue("0123456789")) }
+    for occupant in seated { state.obey(edit tx, occupant, :clue("0123456789")) }
     state.beat(edit tx)
     if round == 39 { break }
     while seated.size > 1 { state.leave(edit tx, seated.remove(1)) }
     _ = state.take_outbox(seated[0])
   }
 
-  for place in seated { state.obey(edit tx, place, :look) }
+  for occupant in seated { state.obey(edit tx, occupant, :look) }
   with Shared = shared_state.new(state, State.visit_tables) {
-    for place in seated {
-      tasks.isolated(limits: talk.options.limits, () => obey(place, :guess("zzz")))
+    for occupant in seated {
+      tasks.isolated(limits: talk.options.limits, () => obey(occupant, :guess("zzz")))
     }
 
     expect take_outbox(seated[0]).text().count(" 0, ") > 3800
   }
 }
 
-fn code_of(place: Place) -> Text {
-  :private(code) = place.table else panic("that's the common table")
+fn code_of(occupant: Occupant) -> Text {
+  :private(code) = occupant.table else panic("that's the common table")
   code
 }
 
@@ -105,7 +105,7 @@ test "a private table closes when its last player leaves, and the common one nev
   state.leave(edit tx, ann)
   cat = state.join(edit tx, ann.table, "cat")
   dan = state.join(edit tx, :common, "dan")
-  for place in [bob, cat, dan] { state.leave(edit tx, place) }
+  for occupant in [bob, cat, dan] { state.leave(edit tx, occupant) }
   expect state.join(edit tx, ann.table, "ann") fails :unknown_code
   expect state.rooms.keys() == [TableId.common]
 }
@@ -149,7 +149,7 @@ test "each table's players are sent just what they would be if there were no oth
         for edit game in alone { game.beat() }
       }
       :comes_or_goes(spot, name) => if seated.swap_remove((spot, name)) is some(player) {
-        state.leave(edit tx, Place { table: tables[spot], player })
+        state.leave(edit tx, Occupant { table: tables[spot], player })
         alone[spot].leave(player)
       } else {
         seated[(spot, name)] = alone[spot].join(name.name)
@@ -157,7 +157,7 @@ test "each table's players are sent just what they would be if there were no oth
       }
       :types(spot, _, command) | :all_type(spot, command) => for (at, name), player in seated {
         if at != spot or (step is :types(_, typist, _) and typist != name) { continue }
-        state.obey(edit tx, Place { table: tables[spot], player }, command)
+        state.obey(edit tx, Occupant { table: tables[spot], player }, command)
         alone[spot].obey(player, command)
       }
     }
@@ -172,7 +172,7 @@ test "each table's players are sent just what they would be if there were no oth
 
     for (spot, _), player in seated {
       due = mail[spot].filter(item => item.to == player).map(item => "{item.text}\n").join("")
-      expect state.take_outbox(Place { table: tables[spot], player }).text() == due
+      expect state.take_outbox(Occupant { table: tables[spot], player }).text() == due
     }
   }
 }

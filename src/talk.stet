@@ -5,7 +5,7 @@ import server/listener
 import ./arrival { Newcomer }
 import ./command
 import ./seating { JoinRefusal }
-import ./state { Place, TableRefusal }
+import ./state { Occupant, TableRefusal }
 import ./wording
 
 const max_line_size = 1024
@@ -20,13 +20,13 @@ pub const options: listener.Options = listener.Options {
 }
 
 // However the connection ends, even in a panic, this is dropped, and that frees the seat.
-unique type Seated { place: Place } cleanup state.leave(place)
+unique type Seated { occupant: Occupant } cleanup state.leave(occupant)
 
 pub fn handle_connection(edit connection: listener.Connection) {
   say(edit connection, wording.banner)
   seated = tasks.limit_waits(naming_time, () => take_seat(edit connection)) else return
   connection.idle_timeout = forever  // A player may only watch. TCP keepalive drops a dead one.
-  play(edit connection, seated.place)
+  play(edit connection, seated.occupant)
 }
 
 // Asks until it gets a free name at a table. Returns none if the connection should end.
@@ -35,7 +35,7 @@ fn take_seat(edit connection: listener.Connection) -> Seated? {
   loop {
     line = connection.read_line(max_line_size).utf8_lossy()
     if command.parse(line) is :quit { return none }
-    return seat(edit newcomer, line) catch refusal {
+    seated = seat(edit newcomer, line) catch refusal {
       sequel = newcomer.refuse(refusal)
       say(edit connection, wording.not_seated(refusal))
       match sequel {
@@ -46,13 +46,15 @@ fn take_seat(edit connection: listener.Connection) -> Seated? {
 
       continue
     }
+
+    return seated
   }
 }
 
 // Seats a newcomer where their answers so far ask.
 fn seat(edit newcomer: Newcomer, line: Str) -> Seated fails arrival.Refusal {
   (name, wish) = newcomer.hear(line, code => state.is_open(code))
-  place = match wish {
+  occupant = match wish {
     :unsaid => state.join(:common, name)
     :new_table => state.open(name)
     :code(code) => state.join(:private(code), name)
@@ -65,20 +67,20 @@ fn seat(edit newcomer: Newcomer, line: Str) -> Seated fails arrival.Refusal {
     }
   }
 
-  Seated { place }
+  Seated { occupant }
 }
 
-fn play(edit connection: listener.Connection, place: Place) {
+fn play(edit connection: listener.Connection, occupant: Occupant) {
   var is_in_long_line = false
   loop {
-    outbox = state.take_outbox(place)
+    outbox = state.take_outbox(occupant)
     send(edit connection, outbox.text())
     if outbox.has_overflowed { return say(edit connection, wording.too_far_behind) }
 
     input = connection.read_line_or(
       max_line_size,
-      state.mail_signal(place.table, place.player),
-      () => state.has_mail(place),
+      state.mail_signal(occupant.table, occupant.player),
+      () => state.has_mail(occupant),
     ) catch :too_long {
       // It's dropped a piece at a time, since skip_line would hold up the mail until it ended.
       connection.skip(max_line_size)
@@ -94,7 +96,7 @@ fn play(edit connection: listener.Connection, place: Place) {
 
     typed = command.parse(line.utf8_lossy())
     if typed is :quit { return say(edit connection, wording.goodbye) }
-    state.obey(place, typed)
+    state.obey(occupant, typed)
   }
 }
 
