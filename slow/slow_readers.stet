@@ -4,8 +4,8 @@
 //     stet build && PROGRAM=tmp/main PORT=7777 stet run slow/slow_readers.stet
 import net
 import tasks
-import /test/flood { expect_empty, flood, seat_ann, seat_slow_readers }
 import /test/harness { Client, join, with_server }
+import /test/slow_crowd { expect_empty, flood, seat_ann, seat_slow_readers }
 
 const playing_time = 150s
 

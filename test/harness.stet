@@ -24,9 +24,11 @@ pub fn Client.read_until(edit self, text: Str) -> Text {
   }
 }
 
-pub fn join(port: net.Port, name: Str, expected: Str) -> Client {
+// Connects, gives `answer` to the greeting, such as "ann" or "bob KXQ7PM", and reads past
+// `expected`.
+pub fn join(port: net.Port, answer: Str, expected: Str) -> Client {
   var client = Client { socket: net.connect("127.0.0.1", port) }
-  client.say(name)
+  client.say(answer)
   _ = client.read_until(expected)
   client
 }
