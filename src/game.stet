@@ -92,9 +92,7 @@ pub fn Game.join(edit self, name: Str) -> Player fails JoinRefusal {
   }
 
   before = @current_wait()
-  player = @seating.join(name)
-  @greet(player)
-  @tell(player, @who_is_here())
+  player = @seat(name)
   @settle()
   @report(before, :arrival(player))
   player
@@ -235,6 +233,7 @@ fn Game.settle(edit self) {
   proved require @is_sound()
   claim @is_settled() and @seating == old @seating
   claim if (old self).is_settled() or @phase is :falling(_) { identical(self, old self) }
+  claim if old @phase is :gathering { @phase is :gathering | :waiting | :resting(_) }
   claim @party?.code == old @party?.code and @keeps_status_of(old self)
   claim @keeps_host_of(old self) and if old @has_host() { @has_host() }
   claim if old @phase is :falling(round) and round.is_over() {

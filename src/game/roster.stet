@@ -1,6 +1,27 @@
 // Who is at the table, and what it's told as they come and go.
 part of game
 
+fn Game.seat(edit self, name: Str) -> Player fails JoinRefusal {
+  claim if (old self).is_sound() { @is_sound() }
+  claim if (old self).is_settled() and @phase is not :gathering { @is_settled() }
+  claim identical(self, Game { ..old self, seating: @seating, mail: @mail })
+  claim if fails { identical(self, old self) }
+  claim if succeeds {
+    @has_sent(old self, reader => if reader == result {
+      [wording.welcome(name), @who_is_here()]
+    } else if @is_kept_quiet(name) {
+      []
+    } else {
+      ["{name} sits down."]
+    })
+  }
+
+  player = @seating.join(name)
+  @greet(player)
+  @tell(player, @who_is_here())
+  player
+}
+
 fn Game.greet(edit self, player: Player) {
   claim @sends(old self, reader => if reader == player {
     [wording.welcome(player.name)]

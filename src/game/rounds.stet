@@ -13,6 +13,7 @@ fn Game.deal(edit self) {
   claim @is_settled() and @keeps_scores_of(old self)
   claim @phase is :writing(draft) and draft.writer == old @seating.present()[0]
   claim @seating == old @seating
+  claim never panics
   claim @scores is some(scores)
     and @has_sent(old self, reader => [wording.heading(scores), @situation(reader)])
 

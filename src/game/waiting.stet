@@ -30,6 +30,9 @@ fn Game.choose_wait(edit self) {
 // This comes last in a beat, so that it finds any countdown that the beat has called for.
 fn Game.count_down(edit self) {
   proved require @is_settled()
+  claim @is_settled()
+  claim if old @phase is not :resting(_) { identical(self, old self) }
+  claim never panics
 
   :resting(countdown) = edit @phase else return
   if not countdown.is_running {
@@ -43,6 +46,9 @@ fn Game.count_down(edit self) {
 
 // This is none while a round is in play.
 fn Game.current_wait(self) -> Wait? {
+  proved require @is_settled()
+  claim never panics
+
   match @phase {
     :gathering => :players(then_start: @needs_start())
     :waiting => :start(@awaited_host())
@@ -60,6 +66,17 @@ fn Game.awaited_host(self) -> Str { @party?.host else panic("the common table is
 //   player comes back.
 // - Otherwise a newcomer, or a player who typed WHO, is told alone what's going on.
 fn Game.report(edit self, before: Wait?, occasion: Occasion) {
+  proved require @is_settled()
+  claim never panics
+  claim identical(self, Game { ..old self, mail: @mail })
+  claim if @phase is :writing(_) | :falling(_) {
+    @has_sent(old self, reader => if occasion == :arrival(reader) or occasion == :question(reader) {
+      [@situation(reader)]
+    } else {
+      []
+    })
+  }
+
   wait = @current_wait()
   is_new = wait is not none and wait != before
   is_recounted = wait is some(:players(_)) and occasion is :arrival(_) | :departure

@@ -20,6 +20,11 @@ fn Game.after(take self, event: Event) -> Game {
 
 // The steps that events are made of.
 
+fn Game.seated(take self, name: Text) -> (Game, Player) fails JoinRefusal {
+  player = @seat(name)
+  (self, player)
+}
+
 fn Game.unseated(take self, player: Player) -> Game {
   @unseat(player)
   self
@@ -63,6 +68,20 @@ fn Game.settled(take self) -> Game {
   self
 }
 
+fn Game.reported(take self, before: Wait?, occasion: Occasion) -> Game {
+  proved require @is_settled()
+
+  @report(before, occasion)
+  self
+}
+
+fn Game.counted_down(take self) -> Game {
+  proved require @is_settled()
+
+  @count_down()
+  self
+}
+
 fn Game.finished(take self, round: Round) -> Game {
   proved require round.is_over() and @scores is not none
 
@@ -85,5 +104,15 @@ fn Game.scored(take self, round: Round) -> Game {
   proved require round.is_over()
 
   @score(round)
+  self
+}
+
+fn Game.kept_for_last(take self, round: Round) -> Game {
+  @keep_for_last(round)
+  self
+}
+
+fn Game.told_result(take self) -> Game {
+  if @current_scores().is_final() { @end_game() } else { @tell_standings() }
   self
 }

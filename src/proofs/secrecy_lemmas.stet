@@ -8,6 +8,11 @@ proof fn situation_hides(one: Game, other: Game, reader: Player) {
   claim one.situation(reader) == other.situation(reader)
 }
 
+proof fn current_wait_hides(one: Game, other: Game) {
+  require one.is_settled(), other.is_settled(), one.looks_like(other)
+  claim identical(one.current_wait(), other.current_wait())
+}
+
 proof fn who_hides(one: Game, other: Game) {
   require one.looks_like(other)
   claim one.who_is_here() == other.who_is_here()
@@ -48,6 +53,20 @@ proof fn score_hides(one: Game, other: Game, round: Round, other_round: Round, r
   alike_rounds_end_alike(round, other_round)
 }
 
+proof fn keep_hides(one: Game, other: Game, round: Round, other_round: Round, reader: Player) {
+  require one.looks_like(other), round.looks_like(other_round)
+  claim if one.kept_for_last(round) returns a and other.kept_for_last(other_round) returns b {
+    hides(one, other, a, b, reader, true)
+  }
+}
+
+proof fn result_hides(one: Game, other: Game, reader: Player) {
+  require one.looks_like(other)
+  claim if one.told_result() returns a and other.told_result() returns b {
+    hides(one, other, a, b, reader, true)
+  }
+}
+
 proof fn new_host_hides(one: Game, other: Game, reader: Player) {
   require one.looks_like(other)
   claim if one.hosted() returns a and other.hosted() returns b {
@@ -73,6 +92,10 @@ proof fn finish_hides(one: Game, other: Game, round: Round, other_round: Round, 
   prove hides(one, other, told, other_told, reader, not round.has_role(reader))
   new_host_hides(told, other_told, reader)
   score_hides(told.hosted(), other_told.hosted(), round, other_round, reader)
+  scored = told.hosted().scored(round)
+  other_scored = other_told.hosted().scored(other_round)
+  keep_hides(scored, other_scored, round, other_round, reader)
+  result_hides(scored.kept_for_last(round), other_scored.kept_for_last(other_round), reader)
 }
 
 proof fn settle_hides(one: Game, other: Game, reader: Player) {
@@ -87,7 +110,37 @@ proof fn settle_hides(one: Game, other: Game, reader: Player) {
   }
 }
 
+// A wait holds no secrets. Only a player who is told alone can be told of a round.
+proof fn report_hides(one: Game, other: Game, before: Wait?, occasion: Occasion, reader: Player) {
+  require one.is_settled(), other.is_settled(), one.looks_like(other)
+  claim if one.reported(before, occasion) returns a and other.reported(before, occasion) returns b {
+    is_told_alone = occasion is :arrival(_) | :question(_)
+    hides(
+      one,
+      other,
+      a,
+      b,
+      reader,
+      not is_told_alone or one.on_show_to(reader) == other.on_show_to(reader),
+    )
+  }
+
+  if one.on_show_to(reader) == other.on_show_to(reader) { situation_hides(one, other, reader) }
+}
+
 // Coming and going.
+
+proof fn seat_hides(one: Game, other: Game, name: Text, reader: Player) {
+  require one.looks_like(other)
+  claim if one.seated(name) returns (a, player) and other.seated(name) returns (b, other_player) {
+    player == other_player and hides(one, other, a, b, reader, true)
+  }
+
+  if one.seated(name) returns (a, _) and other.seated(name) returns (b, _) {
+    prove a.looks_like(b)
+    who_hides(a, b)
+  }
+}
 
 proof fn join_hides(one: Game, other: Game, name: Text, reader: Player) {
   require one.is_settled(), other.is_settled(), one.looks_like(other)
@@ -95,12 +148,14 @@ proof fn join_hides(one: Game, other: Game, name: Text, reader: Player) {
     hides(one, other, a, b, reader, one.on_show_to(reader) == other.on_show_to(reader))
   }
 
-  if one.after(:joins(name)) returns a and other.after(:joins(name)) returns b {
-    prove a.looks_like(b)
-    who_hides(a, b)
-    prove a.on_show_to(reader) == one.on_show_to(reader)
-      and b.on_show_to(reader) == other.on_show_to(reader)
-    if a.on_show_to(reader) == b.on_show_to(reader) { situation_hides(a, b, reader) }
+  current_wait_hides(one, other)
+  seat_hides(one, other, name, reader)
+  if one.seated(name) returns (a, player) and other.seated(name) returns (b, _) {
+    settle_hides(a, b, reader)
+    prove a.settled().on_show_to(reader) == one.on_show_to(reader)
+    prove b.settled().on_show_to(reader) == other.on_show_to(reader)
+    prove not has_played_out(a, a.settled(), reader)
+    report_hides(a.settled(), b.settled(), one.current_wait(), :arrival(player), reader)
   }
 }
 
@@ -117,8 +172,12 @@ proof fn leave_hides(one: Game, other: Game, player: Player, reader: Player) {
     hides(one, other, a, b, reader, not has_played_out(one, a, reader))
   }
 
+  current_wait_hides(one, other)
   unseat_hides(one, other, player, reader)
-  settle_hides(one.unseated(player), other.unseated(player), reader)
+  a = one.unseated(player)
+  b = other.unseated(player)
+  settle_hides(a, b, reader)
+  report_hides(a.settled(), b.settled(), one.current_wait(), :departure, reader)
 }
 
 // Commands.
@@ -291,28 +350,17 @@ proof fn obey_hides(
     hides(one, other, a, b, reader, earns_same and not has_played_out(one, a, reader))
   }
 
+  current_wait_hides(one, other)
   wake_hides(one, other, player, reader)
   carry_out_hides(one.woken(player), other.woken(player), player, command, other_command, reader)
-  settle_hides(
-    one.woken(player).carried_out(player, command),
-    other.woken(player).carried_out(player, other_command),
-    reader,
-  )
+  a = one.woken(player).carried_out(player, command)
+  b = other.woken(player).carried_out(player, other_command)
+  settle_hides(a, b, reader)
+  occasion: Occasion = if command is :who { :question(player) } else { :other }
+  report_hides(a.settled(), b.settled(), one.current_wait(), occasion, reader)
 }
 
 // Beats.
-
-proof fn deal_hides(one: Game, other: Game, reader: Player) {
-  require one.is_settled(), other.is_settled(), one.looks_like(other), one.phase is :resting(_)
-  claim if one.advanced() returns a and other.advanced() returns b {
-    hides(one, other, a, b, reader, a.on_show_to(reader) == b.on_show_to(reader))
-  }
-
-  if one.advanced() returns a and other.advanced() returns b {
-    prove a.looks_like(b)
-    if a.on_show_to(reader) == b.on_show_to(reader) { situation_hides(a, b, reader) }
-  }
-}
 
 proof fn wait_hides(one: Game, other: Game, draft: Draft, other_draft: Draft, reader: Player) {
   require one.is_settled(), other.is_settled(), one.looks_like(other)
@@ -388,10 +436,21 @@ proof fn advance_hides(one: Game, other: Game, reader: Player) {
   }
 
   match one.phase {
-    :gathering | :waiting => {}
-    :resting(_) => deal_hides(one, other, reader)
+    :gathering | :waiting | :resting(_) => {}
     :writing(_) => writing_hides(one, other, reader)
     :falling(_) => fall_hides(one, other, reader)
+  }
+}
+
+proof fn count_down_hides(one: Game, other: Game, reader: Player) {
+  require one.is_settled(), other.is_settled(), one.looks_like(other)
+  claim if one.counted_down() returns a and other.counted_down() returns b {
+    hides(one, other, a, b, reader, a.on_show_to(reader) == b.on_show_to(reader))
+  }
+
+  if one.counted_down() returns a and other.counted_down() returns b {
+    prove a.looks_like(b)
+    if a.on_show_to(reader) == b.on_show_to(reader) { situation_hides(a, b, reader) }
   }
 }
 
@@ -408,6 +467,12 @@ proof fn beat_hides(one: Game, other: Game, reader: Player) {
     )
   }
 
+  current_wait_hides(one, other)
   advance_hides(one, other, reader)
   settle_hides(one.advanced(), other.advanced(), reader)
+  a = one.advanced().settled()
+  b = other.advanced().settled()
+  before = one.current_wait()
+  report_hides(a, b, before, :other, reader)
+  count_down_hides(a.reported(before, :other), b.reported(before, :other), reader)
 }

@@ -35,5 +35,4 @@ proof fn start_counts(game: Game, player: Player) {
   }
 
   seating.is_present_unless_away(game.seating, player)
-  prove if game.carried_out(player, :start) returns started { started.is_settled() }
 }
