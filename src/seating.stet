@@ -78,6 +78,13 @@ pub fn Seating.present(self) -> List<Player> {
   @seats.filter(seat => not seat.is_away).map(seat => seat.player)
 }
 
+// Most events ask this, so it doesn't build the list.
+pub fn Seating.present_count(self) -> Int {
+  claim result == @present().size
+
+  @seats.count(seat => not seat.is_away)
+}
+
 // Ids are given out in order, and the line isn't in that order once it has moved.
 pub fn Seating.longest_seated(self) -> Player? {
   claim (result is none) == @seats.is_empty()

@@ -12,7 +12,7 @@ type Wait = players(then_start: Bool) | start(host: Text) | countdown
 // What an event was, so far as that decides who is told what's going on.
 type Occasion = arrival(Player) | departure | question(Player) | other
 
-fn is_short(seating: Seating) -> Bool { seating.present().size < min_players }
+fn is_short(seating: Seating) -> Bool { seating.present_count() < min_players }
 
 // Puts a table that has no round in play into the wait that suits it, or leaves it there. Every
 // round ends here, however it ends, so a break that was asked for always comes.
@@ -96,7 +96,7 @@ fn Game.tell_situations(edit self) {
 // What's going on, and what this player should do about it.
 fn Game.situation(self, player: Player) -> Text {
   match @phase {
-    :gathering => wording.waiting_for_players(min_players - @seating.present().size)
+    :gathering => wording.waiting_for_players(min_players - @seating.present_count())
     :waiting => wording.waiting_for_start(@awaited_host())
     :resting(countdown) => wording.countdown(@pace * countdown.beats_left)
     :writing(draft) if draft.writer == player and draft.star is not none => wording.already_wound
