@@ -1,5 +1,5 @@
-// All that the server says. Other modules decide when, and to whom. Whatever is secret in a Round
-// is asked for in the name of the player who will read it.
+// Every sentence that players are sent. Other modules decide when, and to whom. Whatever is secret
+// in a Round is asked for in the name of the player who will read it.
 import ./arrival
 import ./party { Party }
 import ./player { Player, max_name_size }

@@ -69,6 +69,10 @@ fn Game.report(edit self, before: Wait?, occasion: Occasion) {
   proved require @is_settled()
   claim never panics
   claim identical(self, Game { ..old self, mail: @mail })
+  claim if @current_wait() is some(wait) and wait != before {
+    @has_sent(old self, reader => [@situation(reader)])
+  }
+
   claim if @phase is :writing(_) | :falling(_) {
     @has_sent(old self, reader => if occasion == :arrival(reader) or occasion == :question(reader) {
       [@situation(reader)]

@@ -205,8 +205,8 @@ test "nobody who asks for a private table ends up among strangers unawares, or t
 }
 
 // A plain model of the greeting, which follows "Holding a private party" in README.md and "Sitting
-// down" in NOTES.md. It shares no code with the server, so that one slip can't be in both. `word`
-// is the code or NEW that it remembers.
+// down" in NOTES.md. It shares no code with the server, so that one slip can't be in both.
+// `word` is the code or NEW that it remembers.
 type Doorkeeper { word: Text = "", wrong_codes: Int = 0 }
 
 // Returns the whole reply, or if the guest gets a seat, its line that says where.
