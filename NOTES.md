@@ -18,7 +18,8 @@
 8. While a star is lit, the other players are sent the same whether the black hole sits silent,
    leaves or comes back, and every list of players shows its name once, where it stood. If nobody
    has that name when the round ends, everyone is told once that it has left, after the reveal and
-   before the scores or the game's result. README.md says how someone could find out sooner.
+   before the scores or the game's result. README.md says how someone could find out sooner. Anyone
+   else's coming and going is announced at once.
 9. A clue never contains anything that would be a right guess, forward or backward, however it's
    spaced or punctuated.
 10. Nothing said or done at one table is ever sent to another, or changes its game. Nobody sits at a
@@ -30,9 +31,9 @@
     shows a round just as it ended, whoever has left since, until another finishes or the table
     empties. A new game doesn't replace it, and nor does a round whose star was never lit.
 14. Every count of missing players is true when it's sent, and is never zero. Everyone is told the
-    count once as the table runs short, and once more whenever someone sits down or leaves or a
-    break begins, after any change of host. No new count is sent when an away player comes back and
-    the table is still short.
+    count once as the table begins to wait for players, and once more whenever someone sits down or
+    leaves or a break begins, after any change of host. No new count is sent when an away player
+    comes back and the table is still short.
 
 ## Other rules that a player would notice
 
@@ -54,7 +55,6 @@
   name stays taken until TCP gives up on it.
 - A player who is 256 KB behind, or has blocked the server's writes for a minute, is disconnected.
 - A line of over 1,024 bytes is refused. Before a player has sat down, it ends the connection.
-- Everyone's coming and going is announced at once, except under the name of a lit star's black hole.
 
 ### Clues and guesses
 - No word repeats at a table until all have been dealt there. The deck needn't be safe from a
@@ -81,8 +81,8 @@
 - A round is called off, and isn't counted, if its writer leaves or fewer than three players remain
   before the star is lit. After that it goes on whoever leaves, even the black hole.
 - A game's length is fixed when its first word is dealt, even if that round is called off.
-- Points go by name, so they survive a drop, and whoever takes a dropped name gets what went with it.
-  They're cleared when the game ends or the table empties.
+- Points go by name, so they survive a drop, and whoever takes a dropped name gets what went with
+  it. They're cleared when the game ends or the table empties.
 
 ### Waits, hosts and breaks
 - With three present, everyone is told once of a countdown, or of whose START is needed, as that
