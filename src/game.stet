@@ -204,7 +204,7 @@ fn Game.carry_out(edit self, player: Player, command: Command) {
     :lean => @lean(player) catch refusal { @tell(player, wording.refusal(refusal)) }
     :start => @start(player)
     :pause => @pause(player)
-    :who => @tell(player, @who_is_here())
+    :who => @tell(player, @who_is_here())  // `report` adds what's going on.
     :last => @tell(player, @recap(player))
     :help => @tell(player, wording.help)
     :unknown => @tell(player, wording.unknown_command)

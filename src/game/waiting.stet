@@ -65,6 +65,7 @@ fn Game.awaited_host(self) -> Str { @party?.host else panic("the common table is
 // - Everyone at a short table hears the count as someone sits down or leaves, but not as an away
 //   player comes back.
 // - Otherwise a newcomer, or a player who typed WHO, is told alone what's going on.
+// The only other mention of a wait is the reply to a ready guest's second START.
 fn Game.report(edit self, before: Wait?, occasion: Occasion) {
   proved require @is_settled()
   claim never panics
